@@ -1,0 +1,65 @@
+// Whether a chain leaves the gap that's required, and how sure that is.
+import ./chain { Limits, Part, is_build, measured_gap, nominal_gap, worst_case }
+import ./spread { Bell, likely_range, spread_is_within }
+
+pub const widest_gap = 5_000_000
+
+// A limit on the gap, in microns. A negative one asks for interference, as in a press fit.
+pub type Gap = Int where -widest_gap <= it <= widest_gap
+
+pub data Required { low: Gap, high: Gap } where low <= high
+
+pub fn Required.limits(self) -> Limits { Limits { low: @low, high: @high } }
+
+pub table Verdict | headline: Str {
+  guaranteed      | "Guaranteed to fit"
+  likely          | "Likely to fit, but not guaranteed"
+  unreliable      | "Too many won't fit"
+  impossible      | "Can't fit"
+}
+
+// All that the page says about the gap.
+pub data Answer { nominal: Int, worst: Limits, likely: Limits, bell: Bell, verdict: Verdict }
+
+pub fn answer(parts: [Part], required: Required) -> Answer {
+  claim result.worst == worst_case(parts) and result.likely == likely_range(parts)
+  claim result.verdict == verdict(parts, required)
+
+  Answer {
+    nominal: nominal_gap(parts),
+    worst: worst_case(parts),
+    likely: likely_range(parts),
+    bell: spread.bell(parts),
+    verdict: verdict(parts, required),
+  }
+}
+
+pub fn verdict(parts: [Part], required: Required) -> Verdict {
+  claim (result == :guaranteed) == worst_case(parts).is_within(required.limits())
+  claim (result is :guaranteed | :likely) == spread_is_within(parts, required.limits())
+
+  proof spread.likely_is_within_worst(parts)
+  proof spread.rounding_decides_nothing(parts, required.limits())
+  worst = worst_case(parts)
+  if worst.is_within(required.limits()) { return :guaranteed }
+  if likely_range(parts).is_within(required.limits()) { return :likely }
+  if worst.high < required.low or worst.low > required.high { :impossible } else { :unreliable }
+}
+
+// The harm to rule out: someone trusts the headline, makes every part to its drawing, and finds
+// that they don't go together, or scraps a design that could have worked.
+pub proof fn the_headline_is_true_of_every_build(parts: [Part], sizes: [Int], required: Required) {
+  require is_build(parts, sizes)
+
+  spec headline = answer(parts, required).verdict.headline
+  spec fits = required.low <= measured_gap(parts, sizes) <= required.high
+  claim if headline == "Guaranteed to fit" { fits }
+  claim if headline == "Can't fit" { not fits }
+
+  chain.no_build_escapes_the_worst_case(parts, sizes)
+}
+
+pub proof fn order_never_changes_the_answer(parts: [Part], reordered: [Part], required: Required) {
+  require is_permutation(parts, reordered)
+  claim identical(answer(parts, required), answer(reordered, required))
+}
