@@ -13,6 +13,11 @@ pub type Direction = opens | closes
 // A part may be made anywhere from `size - under` to `size + over`.
 pub data Part { direction: Direction, size: Length, over: Length, under: Length }
 
+// The page has a letter for each of this many parts, from A to AZ.
+pub const most_parts = 52
+
+pub type Chain = List<Part> where it.size <= most_parts
+
 // The lengths from `low` to `high`, both included.
 pub data Limits { low: Int, high: Int }
 

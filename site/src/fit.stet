@@ -1,5 +1,5 @@
 // Whether a chain leaves the gap that's required, and how sure that is.
-import ./chain { Limits, Part, is_build, measured_gap, nominal_gap, worst_case }
+import ./chain { Chain, Limits, Part, is_build, measured_gap, nominal_gap, worst_case }
 import ./spread { Bell, likely_range, spread_is_within }
 
 pub const widest_gap = 5_000_000
@@ -21,7 +21,8 @@ pub table Verdict | headline: Str {
 // All that the page says about the gap.
 pub data Answer { nominal: Int, worst: Limits, likely: Limits, bell: Bell, verdict: Verdict }
 
-pub fn answer(parts: [Part], required: Required) -> Answer {
+pub fn answer(parts: Chain, required: Required) -> Answer {
+  claim never panics
   claim result.worst == worst_case(parts) and result.likely == likely_range(parts)
   claim result.verdict == verdict(parts, required)
 
@@ -40,15 +41,15 @@ pub fn verdict(parts: [Part], required: Required) -> Verdict {
 
   proof spread.likely_is_within_worst(parts)
   proof spread.rounding_decides_nothing(parts, required.limits())
-  worst = worst_case(parts)
+  (worst, likely) = (worst_case(parts), likely_range(parts))
   if worst.is_within(required.limits()) { return :guaranteed }
-  if likely_range(parts).is_within(required.limits()) { return :likely }
+  if likely.is_within(required.limits()) { return :likely }
   if worst.high < required.low or worst.low > required.high { :impossible } else { :unreliable }
 }
 
 // The harm to rule out: someone trusts the headline, makes every part to its drawing, and finds
 // that they don't go together, or scraps a design that could have worked.
-pub proof fn the_headline_is_true_of_every_build(parts: [Part], sizes: [Int], required: Required) {
+pub proof fn the_headline_is_true_of_every_build(parts: Chain, sizes: [Int], required: Required) {
   require is_build(parts, sizes)
 
   spec headline = answer(parts, required).verdict.headline
@@ -59,7 +60,7 @@ pub proof fn the_headline_is_true_of_every_build(parts: [Part], sizes: [Int], re
   chain.no_build_escapes_the_worst_case(parts, sizes)
 }
 
-pub proof fn order_never_changes_the_answer(parts: [Part], reordered: [Part], required: Required) {
+pub proof fn order_never_changes_the_answer(parts: Chain, reordered: Chain, required: Required) {
   require is_permutation(parts, reordered)
   claim identical(answer(parts, required), answer(reordered, required))
 }

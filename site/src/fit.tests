@@ -30,6 +30,6 @@ test "a press fit is asked for with negative limits" {
   expect verdict(parts, Required { low: -27, high: -7 }) == :guaranteed
 }
 
-test "a reversed chain has the same answer" (parts: List<Part>, required: Required) {
+test "a reversed chain has the same answer" (parts: Chain, required: Required) {
   expect answer(parts.reversed(), required) == answer(parts, required)
 }
