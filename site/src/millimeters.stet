@@ -1,0 +1,50 @@
+// People type and read millimeters, and the rules work in microns. Nothing between is a float, and
+// an entry that isn't a whole number of microns is refused and never rounded.
+import ./chain { Length }
+import ./fit { Gap }
+
+type Millimeters = Decimal(3)
+
+pub table Mistake | advice: Str {
+  blank           | "Enter a number of millimeters."
+  not_a_number    | "Enter a number of millimeters, such as 12.5."
+  unclear_comma   | "That comma could mark thousands or decimals. Use a point, or leave it out."
+  too_fine        | "Use at most three decimals, which is one micron."
+  signed          | "Leave out the sign. Sizes and tolerances are never negative."
+  too_long        | "That can be at most 10000 mm."
+  gap_too_wide    | "That has to be within 5000 mm of zero."
+  below_smallest  | "That can't be less than the smallest gap."
+}
+
+// How a length is written in a field.
+pub fn entry(microns: Int) -> Text { Millimeters.units(microns).text() }
+
+// How a length is shown, with a real minus sign.
+pub fn mm(microns: Int) -> Text { entry(microns).replace("-", "−") }
+
+pub fn read_length(text: Str) -> Length {
+  microns = read(text)
+
+  // A plus is refused too, since "+0.01" as an undersize could mean the opposite of "0.01".
+  if respell(text)[0] is '+' | '-' { fail Mistake.signed }
+  Length.of(microns) else fail Mistake.too_long
+}
+
+pub fn read_gap(text: Str) -> Gap { Gap.of(read(text)) else fail Mistake.gap_too_wide }
+
+fn read(text: Str) -> Int {
+  if text.is_blank() { fail Mistake.blank }
+  if could_be_thousands(text.trim()) { fail Mistake.unclear_comma }
+  number = respell(text)
+  if Millimeters.read(number) is some(length) { return length.units }
+  is_too_fine = number.to_float() is some(length) and length.abs() < 1.0e9
+  fail if is_too_fine { Mistake.too_fine } else { Mistake.not_a_number }
+}
+
+fn respell(text: Str) -> Text { text.trim().replace("−", "-").replace(",", ".") }
+
+// "0,025" and "12,5" can only be decimals, but "1,250" could be either.
+fn could_be_thousands(text: Str) -> Bool {
+  (whole, some(rest)) = text.cut(',') else return false
+  rest.size == 3 and whole.bytes.any(digit => digit is '1'..='9')
+}
