@@ -1,5 +1,6 @@
 // A chain of dimensions, and the worst that it can do to the gap at its end. Every length is a
 // whole number of microns, so nothing here is ever rounded.
+import json { Json }
 
 // Ten meters is more than a machine shop measures to the micron, and keeps every sum in range.
 pub const longest = 10_000_000
@@ -9,6 +10,7 @@ pub type Length = Int where 0 <= it <= longest
 
 // What a longer part does to the gap. A housing opens it, and whatever sits inside closes it.
 pub type Direction = opens | closes
+pub Direction is Json
 
 // A part may be made anywhere from `size - under` to `size + over`.
 pub data Part { direction: Direction, size: Length, over: Length, under: Length }

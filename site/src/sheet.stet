@@ -1,0 +1,142 @@
+// A stack-up as it was typed. Its fields are text, so that a half-typed one is kept and saved, and
+// an answer is always worked out from just what the fields show.
+import json { Json }
+import ./chain { Direction, Length, Part, most_parts }
+import ./fit { Gap, Required }
+import ./millimeters { Mistake, entry, read_gap, read_length }
+
+// A row keeps its id, and so its letter, wherever it's moved.
+pub type Id = Int where 0 <= it < most_parts
+
+pub data Row is Json {
+  key id: Id,
+  name: Text = "",
+  direction: Direction = :closes,
+  size: Text = "",
+  over: Text = "",
+  under: Text = "",
+}
+
+pub type Rows = List<Row> where it.size <= most_parts and has_distinct_ids(it)
+
+fn has_distinct_ids(rows: [Row]) -> Bool {
+  rows.all(row => rows.count(other => other.id == row.id) == 1)
+}
+
+pub data Sheet is Json {
+  title: Text = "",
+  rows: Rows = [],
+  smallest_gap: Text = "",
+  largest_gap: Text = "",
+}
+
+pub fn letter(id: Id) -> Text {
+  last = Char(u8('A' + id % 26))
+  if id < 26 { "{last}" } else { "A{last}" }
+}
+
+pub fn Row.title(self) -> Text {
+  if @name.is_blank() { "Dimension {letter(@id)}" } else { @name.trim() }
+}
+
+// A row's three numbers.
+pub table Measure | label: Str {
+  size            | "Size"
+  over            | "Over"
+  under           | "Under"
+}
+
+pub fn Row.entry(self, measure: Measure) -> Text {
+  match measure {
+    :size => @size
+    :over => @over
+    :under => @under
+  }
+}
+
+pub fn Row.enter(edit self, measure: Measure, text: Str) {
+  match measure {
+    :size => @size = text
+    :over => @over = text
+    :under => @under = text
+  }
+}
+
+pub fn Row.mistake(self, measure: Measure) -> Mistake? {
+  _ = read_length(@entry(measure)) catch mistake { return mistake }
+  none
+}
+
+pub fn Row.length(self, measure: Measure) -> Length? {
+  read_length(@entry(measure)) catch _ { none }
+}
+
+// A blank tolerance isn't taken as zero, since one that was forgotten would then pass as perfect.
+pub fn Row.part(self) -> Part? {
+  Part {
+    direction: @direction,
+    size: try @length(:size),
+    over: try @length(:over),
+    under: try @length(:under),
+  }
+}
+
+pub fn Row.set_part(edit self, part: Part) {
+  @direction = part.direction
+  (@size, @over, @under) = (entry(part.size), entry(part.over), entry(part.under))
+}
+
+// The two ends of the required gap.
+pub table End | label: Str {
+  smallest    | "Smallest gap"
+  largest     | "Largest gap"
+}
+
+pub fn Sheet.gap_entry(self, end: End) -> Text {
+  if end == :smallest { @smallest_gap } else { @largest_gap }
+}
+
+pub fn Sheet.enter_gap(edit self, end: End, text: Str) {
+  if end == :smallest { @smallest_gap = text } else { @largest_gap = text }
+}
+
+pub fn Sheet.gap(self, end: End) -> Gap? {
+  read_gap(@gap_entry(end)) catch _ { none }
+}
+
+pub fn Sheet.gap_mistake(self, end: End) -> Mistake? {
+  gap = read_gap(@gap_entry(end)) catch mistake { return mistake }
+  if end == :largest and @gap(:smallest) is some(smallest) and gap < smallest {
+    return :below_smallest
+  }
+
+  none
+}
+
+pub fn Sheet.required(self) -> Required? {
+  (low, high) = (try @gap(:smallest), try @gap(:largest))
+  if low <= high { Required { low, high } } else { none }
+}
+
+// Adds an empty row under the first free letter, unless the sheet is full.
+pub fn Sheet.add_row(edit self) -> Id? {
+  for id in 0..most_parts {
+    if @rows.any(row => row.id == id) { continue }
+
+    // A chain usually starts with whatever holds the other parts.
+    // allow(slow-guard): there are at most 52 rows.
+    @rows.push(Row { id, direction: if @rows.is_empty() { :opens } else { :closes } })
+    return id
+  }
+
+  none
+}
+
+pub fn Sheet.remove_row(edit self, id: Id) {
+  // allow(slow-guard): there are at most 52 rows.
+  @rows.retain(row => row.id != id)
+}
+
+pub fn Sheet.change_row(edit self, id: Id, change: fn(edit Row)) {
+  if edit @rows.first_where(row => row.id == id) is some(row) { change(edit row) }
+}

@@ -1,0 +1,36 @@
+import ./examples
+
+test "a new row takes the first free letter, and goes at the end" {
+  var sheet = examples.fixture
+  sheet.remove_row(2)
+  expect sheet.add_row() == 2
+  expect sheet.add_row() == 6
+  expect sheet.rows.map(row => letter(row.id)).join("") == "ABDEFCG"
+}
+
+test "a full sheet takes no more rows" {
+  var sheet = Sheet {}
+  for id in 0..most_parts { expect sheet.add_row() == id }
+  expect sheet.add_row() is none
+  expect sheet.rows[most_parts - 1].title() == "Dimension AZ"
+}
+
+test "a part that's put in a row reads back the same" (part: Part) {
+  var row = Row { id: 0 }
+  row.set_part(part)
+  expect row.part() == part
+}
+
+test "the largest gap may equal the smallest, but not be less" {
+  var sheet = Sheet { smallest_gap: "0.1", largest_gap: "0.100" }
+  expect sheet.required() == Required { low: 100, high: 100 }
+  expect sheet.gap_mistake(:largest) is none
+  sheet.enter_gap(:largest, "0.099")
+  expect sheet.required() is none
+  expect sheet.gap_mistake(:largest) == :below_smallest
+}
+
+test "a sheet that has a letter twice can't be loaded" {
+  expect json.try_decode<Sheet>(`{"rows": [{"id": 1}, {"id": 2}]}`) is not none
+  expect json.try_decode<Sheet>(`{"rows": [{"id": 1}, {"id": 1}]}`) is none
+}
