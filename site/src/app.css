@@ -1,0 +1,28 @@
+.app { max-width: 92rem; margin: 0 auto; padding: 0 1.25rem 2rem }
+
+.top { display: flex; flex-wrap: wrap; align-items: center; gap: 0.5rem 1rem; padding: 0.8rem 0 }
+
+h1 {
+  display: flex;
+  align-items: center;
+  gap: 0.5rem;
+  margin: 0;
+  color: var(--primary-text);
+  font-size: 1.25rem;
+  white-space: nowrap;
+}
+
+.title { flex: 1 1 12rem; width: 0; font-size: 1.05rem; font-weight: 600 }
+.title:not(:hover, :focus) { border-color: transparent; background: none; box-shadow: none }
+
+main { display: grid; grid-template-columns: minmax(0, 3fr) minmax(0, 2fr); gap: 1rem }
+.side { display: flex; flex-direction: column; gap: 1rem }
+
+@media (max-width: 70rem) {
+  .app { max-width: 52rem }
+  main { grid-template-columns: minmax(0, 1fr) }
+}
+
+@media (max-width: 40rem) {
+  .app { padding-inline: 0.6rem }
+}

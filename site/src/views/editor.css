@@ -1,0 +1,57 @@
+.editor { container-type: inline-size }
+
+.fields {
+  display: grid;
+  flex: 1;
+  grid-template-columns: minmax(0, 1fr) 5.75rem 6.25rem 5.25rem 5.25rem 6.75rem;
+  align-items: center;
+  gap: 0 0.4rem;
+  min-width: 0;
+}
+
+.headings { padding-left: 2rem; color: var(--muted-foreground); font-size: 0.8rem }
+.headings .number { padding-right: 0.55rem; text-align: right }
+
+.rows { gap: 0 }
+.rows > :global(li) { padding: 0.2rem 0; border: 0; background: var(--paper); box-shadow: none }
+
+input { width: 100%; min-width: 0; height: 2.1rem; min-height: 0; padding: 0 0.5rem }
+
+.name { display: flex; align-items: center; gap: 0.5rem }
+
+button.direction { height: 2.1rem; justify-content: start }
+button.direction.opens { color: var(--primary-text); background: color-mix(in srgb, var(--primary) 10%, var(--paper)) }
+
+.length { position: relative }
+.length span { position: absolute; top: 50%; left: 0.5rem; color: var(--muted-foreground); translate: 0 -50%; pointer-events: none }
+.length input { font-family: var(--figures); text-align: right }
+.length.blank input { border-style: dashed; border-color: var(--caution) }
+
+.actions { display: flex; align-items: center; justify-content: end; gap: 0.2rem }
+
+.advice { grid-column: 1 / -1; flex-basis: 100%; margin: 0.2rem 0; color: var(--bad); font-size: 0.85rem; text-align: right }
+
+footer {
+  display: flex;
+  flex-wrap: wrap;
+  align-items: center;
+  justify-content: space-between;
+  gap: 0.6rem 1rem;
+  margin-top: 0.6rem;
+  padding-top: 0.75rem;
+  border-top: 1px solid var(--rule);
+}
+
+.required { display: flex; align-items: center; gap: 0.5rem; font-weight: 600; white-space: nowrap }
+.required .length { flex: 0 1 5.75rem; font-weight: 400 }
+.required input { max-width: 5.75rem }
+
+@container (max-width: 38rem) {
+  .headings { display: none }
+  .rows > :global(li) { padding: 0.6rem 0 }
+  .fields { grid-template-columns: repeat(3, minmax(0, 1fr)); row-gap: 0.35rem }
+  .name { grid-area: 1 / 1 / 2 / 4 }
+  .length { grid-row: 2 }
+  button.direction { grid-area: 3 / 1 }
+  .actions { grid-area: 3 / 2 / 4 / 4 }
+}

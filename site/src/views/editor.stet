@@ -1,0 +1,169 @@
+// The fields: a row for each dimension, and the gap that they have to leave.
+import icons { Icon }
+import extra/sortable { Sortable }
+import ../bench
+import ../chain { most_parts }
+import ../millimeters { Mistake }
+import ../sheet { End, Measure, Row, letter }
+import ./tag { Tag }
+
+pub view Editor() {
+  fn add_row() {
+    if bench.add_row() is some(id) { Window.focus("name-{id}") }
+  }
+
+  <section class="panel editor" aria-labelledby="editor-title" tabindex="-1">
+    <header>
+      <h2 id="editor-title">"Dimensions"</h2>
+      <p>"In millimeters, exact to the micron"</p>
+    </header>
+    if bench.current.rows.is_empty() {
+      <p class="empty">
+        "Start with the part that holds the others, then add what sits inside it."
+      </p>
+    } else {
+      <div class="fields headings" aria-hidden="true">
+        <span class="name">"Part"</span>
+        <span class="direction">"Direction"</span>
+        for measure in Measure.all { <span class="number">{measure.label}</span> }
+      </div>
+    }
+    <Sortable
+      items={bench.current.rows}
+      id={row => row.id}
+      name={row => row.title()}
+      label="Dimensions"
+      by_handle_only
+      class="rows"
+      on.move={bench.move_row(value)}
+    >
+      view row(row) { <RowFields row={row}/> }
+    </Sortable>
+    <footer>
+      <button disabled={bench.current.rows.size == most_parts} on.click={add_row()}>
+        <Icon name={icons.plus}/>
+        "Add a dimension"
+      </button>
+      <RequiredGap/>
+    </footer>
+  </section>
+}
+
+view RowFields(row: Row) {
+  title = row.title()
+
+  <div class="fields">
+    <div class="name">
+      <Tag id={row.id}/>
+      <input
+        id="name-{row.id}"
+        aria-label="Name of {letter(row.id)}"
+        placeholder="Dimension {letter(row.id)}"
+        autocomplete="off"
+        value={row.name}
+        on.input={bench.set_name(row.id, value)}
+      />
+    </div>
+    <DirectionButton row={row}/>
+    for measure in Measure.all {
+      <LengthField
+        label="{measure.label} of {title}"
+        sign={sign(measure)}
+        hint={measure.label}
+        text={row.entry(measure)}
+        mistake={row.mistake(measure)}
+        on.enter={bench.set_measure(row.id, measure, value)}
+      />
+    }
+    <div class="actions">
+      <button
+        class="icon ghost small"
+        aria-label="Remove {title}"
+        on.click={bench.remove_row(row.id)}
+      >
+        <Icon name={icons.x}/>
+      </button>
+    </div>
+    for measure in Measure.all {
+      <Advice label={measure.label} mistake={row.mistake(measure)}/>
+    }
+  </div>
+}
+
+table sign(measure: Measure) -> Str {
+  :size  => ""
+  :over  => "+"
+  :under => "−"
+}
+
+view DirectionButton(row: Row) {
+  opens = row.direction == :opens
+  word = if opens { "Opens" } else { "Closes" }
+
+  <button
+    class="direction small"
+    class.opens={opens}
+    aria-label="{row.title()} {row.direction.name} the gap"
+    on.click={bench.flip(row.id)}
+  >
+    <Icon name={if opens { icons.arrow_right } else { icons.arrow_left }}/>
+    {word}
+  </button>
+}
+
+view RequiredGap() {
+  <div class="required" role="group" aria-label="Required gap">
+    <span>"The gap must be"</span>
+    <GapField end={:smallest}/>
+    <span>"to"</span>
+    <GapField end={:largest}/>
+  </div>
+  for end in End.all {
+    <Advice label={end.label} mistake={bench.current.gap_mistake(end)}/>
+  }
+}
+
+view GapField(end: End) {
+  <LengthField
+    label={end.label}
+    hint={if end == :smallest { "Least" } else { "Most" }}
+    may_be_negative
+    text={bench.current.gap_entry(end)}
+    mistake={bench.current.gap_mistake(end)}
+    on.enter={bench.set_gap(end, value)}
+  />
+}
+
+// A phone's decimal keypad has no minus key, so a field that may be negative gets the full one.
+view LengthField(
+  label: Str,
+  hint: Str,
+  text: Str,
+  mistake: Mistake?,
+  sign: Str = "",
+  may_be_negative: Bool = false,
+  on.enter: Text,
+) {
+  <div class="length" class.blank={mistake == :blank}>
+    <span aria-hidden="true">{sign}</span>
+    <input
+      aria-label={label}
+      aria-invalid={is_wrong(mistake)}
+      placeholder={hint}
+      inputmode={if may_be_negative { "text" } else { "decimal" }}
+      autocomplete="off"
+      spellcheck="false"
+      value={text}
+      on.input={on.enter(value)}
+    />
+  </div>
+}
+
+view Advice(label: Str, mistake: Mistake?) {
+  if mistake is some(found) and is_wrong(found) {
+    <p class="advice" role="alert">"{label}: {found.advice}"</p>
+  }
+}
+
+// A field that's only waiting to be filled in isn't scolded.
+fn is_wrong(mistake: Mistake?) -> Bool { mistake is some(found) and found != :blank }

@@ -1,0 +1,23 @@
+.result { display: grid; align-content: start; gap: 0.9rem; padding-top: 0; overflow: hidden }
+
+.verdict {
+  display: grid;
+  grid-template-columns: auto 1fr;
+  align-content: start;
+  gap: 0.15rem 0.7rem;
+  min-height: 6.6rem;
+  margin: 0 -1.25rem;
+  padding: 1rem 1.25rem;
+  background: color-mix(in srgb, var(--tone) 11%, var(--paper));
+  transition: background 0.2s;
+}
+
+.verdict > :global(svg) { width: 1.7rem; height: 1.7rem; color: var(--tone) }
+.verdict h2 { margin: 0; color: var(--tone); font-size: 1.35rem; line-height: 1.7rem }
+.verdict p { grid-column: 2; margin: 0; overflow-wrap: anywhere }
+
+.figures { display: grid; grid-template-columns: 1fr 1fr; gap: 0.7rem 1rem; margin: 0 }
+.figures dt { color: var(--muted-foreground); font-size: 0.8rem }
+.figures dd { margin: 0; font-size: 1.1rem; font-weight: 600; font-variant-numeric: tabular-nums }
+.figures dd + dd { color: var(--good); font-size: 0.85rem; font-weight: 400 }
+.figures dd.out { color: var(--bad) }

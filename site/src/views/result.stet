@@ -1,0 +1,61 @@
+// The verdict, and the figures behind it.
+import icons { Icon }
+import ../bench
+import ../fit { Answer, Required, Verdict }
+import ../millimeters { mm }
+import ../wording
+
+pub view Result() {
+  <section class="panel result" aria-label="Result">
+    <div class="verdict tone-{bench.answer?.verdict.name else "waiting"}" role="status">
+      if bench.answer is some(answer) and bench.ready is some(stackup) {
+        <VerdictIcon verdict={answer.verdict}/>
+        <h2>{answer.verdict.headline}</h2>
+        <p>{wording.explanation(answer, stackup.required)}</p>
+      } else {
+        <Icon name={icons.pencil_ruler}/>
+        <h2>"No answer yet"</h2>
+        <p>{wording.next_step(bench.current)}</p>
+      }
+    </div>
+    if bench.answer is some(answer) and bench.ready is some(stackup) {
+      <Figures answer={answer} required={stackup.required}/>
+    }
+  </section>
+}
+
+pub view VerdictIcon(verdict: Verdict) {
+  match verdict {
+    :guaranteed => <Icon name={icons.shield_check}/>
+    :likely => <Icon name={icons.dices}/>
+    :unreliable => <Icon name={icons.triangle_alert}/>
+    :impossible => <Icon name={icons.ban}/>
+  }
+}
+
+view Figures(answer: Answer, required: Required) {
+  limits = required.limits()
+
+  <dl class="figures">
+    <div>
+      <dt>"Worst case"</dt>
+      <dd>{wording.range(answer.worst)}</dd>
+      <dd class.out={not answer.worst.is_within(limits)}>{wording.margin(answer.worst, limits)}</dd>
+    </div>
+    <div>
+      <dt>"Likely, ±3σ"</dt>
+      <dd>{wording.range(answer.likely)}</dd>
+      <dd class.out={not answer.likely.is_within(limits)}>
+        {wording.margin(answer.likely, limits)}
+      </dd>
+    </div>
+    <div>
+      <dt>"Nominal gap"</dt>
+      <dd>{mm(answer.nominal)}</dd>
+    </div>
+    <div>
+      <dt>"Expected not to fit"</dt>
+      <dd>{wording.misfits(answer, required)}</dd>
+    </div>
+  </dl>
+}
