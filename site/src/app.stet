@@ -1,5 +1,6 @@
 import icons { Icon }
 import ./bench
+import ./views/chain_drawing { ChainDrawing }
 import ./views/editor { Editor }
 import ./views/result { Result }
 
@@ -18,6 +19,7 @@ view Page() {
     </header>
     <main>
       <div class="side">
+        <ChainDrawing/>
         <Editor/>
       </div>
       <div class="side">
