@@ -14,12 +14,12 @@
   --bad: light-dark(#bb2530, #ff8d8d);
 }
 
-body { background: var(--desk) }
+html, body { background: var(--desk) }
 
-.tone-waiting { --tone: var(--muted-foreground) }
-.tone-guaranteed { --tone: var(--good) }
-.tone-likely { --tone: var(--caution) }
-.tone-unreliable, .tone-impossible { --tone: var(--bad) }
+.tone-waiting { --tone: var(--muted-foreground); --wash: light-dark(#f1f4f8, #1c2634) }
+.tone-guaranteed { --tone: var(--good); --wash: light-dark(#dff6ea, #12302a) }
+.tone-likely { --tone: var(--caution); --wash: light-dark(#fff3d4, #332a17) }
+.tone-unreliable, .tone-impossible { --tone: var(--bad); --wash: light-dark(#fde8e8, #381d24) }
 
 .panel {
   min-width: 0;

@@ -8,7 +8,7 @@
   min-height: 6.6rem;
   margin: 0 -1.25rem;
   padding: 1rem 1.25rem;
-  background: color-mix(in srgb, var(--tone) 11%, var(--paper));
+  background: var(--wash);
   transition: background 0.2s;
 }
 

@@ -4,6 +4,7 @@ import ../bench
 import ../fit { Answer, Required, Verdict }
 import ../millimeters { mm }
 import ../wording
+import ./gap_chart { GapChart }
 
 pub view Result() {
   <section class="panel result" aria-label="Result">
@@ -19,6 +20,7 @@ pub view Result() {
       }
     </div>
     if bench.answer is some(answer) and bench.ready is some(stackup) {
+      <GapChart answer={answer} required={stackup.required.limits()}/>
       <Figures answer={answer} required={stackup.required}/>
     }
   </section>
