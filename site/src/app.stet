@@ -1,6 +1,7 @@
 import icons { Icon }
 import ./bench
 import ./views/chain_drawing { ChainDrawing }
+import ./views/contributors { Contributors }
 import ./views/editor { Editor }
 import ./views/result { Result }
 
@@ -24,6 +25,7 @@ view Page() {
       </div>
       <div class="side">
         <Result/>
+        <Contributors/>
       </div>
     </main>
   </div>

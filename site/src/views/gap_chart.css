@@ -17,7 +17,7 @@ polygon.fitting { fill: color-mix(in srgb, var(--primary) 42%, var(--paper)) }
 .range { position: relative; height: 1.5rem; font-size: 0.8rem }
 .required { --fill: var(--good) }
 .likely { --fill: var(--primary) }
-.worst { --fill: light-dark(#3a475a, #b9c5d6) }
+.worst { --fill: var(--worst) }
 
 .label { position: absolute; left: calc(-1 * var(--gutter)); color: var(--muted-foreground); line-height: 1.5rem }
 
