@@ -1,9 +1,11 @@
 import icons { Icon }
+import widgets/tooltips
 import ./bench
 import ./views/chain_drawing { ChainDrawing }
 import ./views/contributors { Contributors }
 import ./views/editor { Editor }
 import ./views/result { Result }
+import ./views/solver_dialog { SolverDialog }
 
 view Page() {
   <div class="app">
@@ -28,5 +30,7 @@ view Page() {
         <Contributors/>
       </div>
     </main>
+    <SolverDialog/>
+    <tooltips.Tooltips/>
   </div>
 }

@@ -12,12 +12,12 @@ test "the page opens on a fixture that fits only statistically" {
   tab = open_tab("/")
   expect headline(tab) == "Likely to fit, but not guaranteed"
   expect explanation(tab)
-    == "The likely spread fits, but parts made within tolerance can still leave a gap that's 20 µm too tight or 10 µm too loose."
+    == "The likely spread fits, but parts made within tolerance can still leave a gap that's 10 µm too tight."
 
-  // The nearer limit is 5.02 standard deviations away, which is 0.26 in a million.
+  // The nearer limit is 5.7 standard deviations away, which is 5 in a billion.
   expect figures(tab) == [
-    "0.050 to 0.230", "20 µm too tight or 10 µm too loose",
-    "0.098 to 0.182", "28 µm to spare",
+    "0.050 to 0.230", "10 µm too tight",
+    "0.098 to 0.182", "38 µm to spare",
     "0.100", "Under 1 in a million",
   ]
 }
@@ -45,14 +45,14 @@ test "each field moves the limit that it should" {
   tab.type("Size of Load cell", "14.3")
   expect figures(tab)[0] == "−0.253 to −0.063"
   expect headline(tab) == "Can't fit" and figures(tab)[5] == "All"
-  expect explanation(tab).starts_with("At best, the gap is still 133 µm too tight.")
+  expect explanation(tab).starts_with("At best, the gap is still 123 µm too tight.")
 }
 
 test "turning a part round adds it where it was taken away" {
   tab = open_tab("/")
   tab.click("Load cell closes the gap")
   expect figures(tab)[0] == "28.030 to 28.210"
-  expect explanation(tab).starts_with("At best, the gap is still 27,810 µm too loose.")
+  expect explanation(tab).starts_with("At best, the gap is still 27,780 µm too loose.")
   tab.click("Load cell opens the gap")
   expect figures(tab)[0] == "0.050 to 0.230"
 }

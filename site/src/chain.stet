@@ -23,6 +23,8 @@ pub type Chain = List<Part> where it.size <= most_parts
 // The lengths from `low` to `high`, both included.
 pub data Limits { low: Int, high: Int }
 
+pub fn Limits.width(self) -> Int { @high - @low }
+
 pub fn Limits.has(self, length: Int) -> Bool { @low <= length <= @high }
 
 pub fn Limits.is_within(self, outer: Limits) -> Bool { outer.low <= @low and @high <= outer.high }

@@ -4,8 +4,8 @@ import ./sheet { Id, Row, Sheet }
 
 pub const fixture = Sheet {
   title: "Implant test fixture",
-  smallest_gap: "0.070",
-  largest_gap: "0.220",
+  smallest_gap: "0.060",
+  largest_gap: "0.250",
   rows: [
     row(0, "Fixture pocket", :opens, "48.000", "0.050", "0.010"),
     row(1, "Base plate", :closes, "10.000", "0.015", "0.015"),

@@ -32,6 +32,7 @@ pub view Contributors() {
   <section class="panel" aria-labelledby="contributors-title">
     <header>
       <h2 id="contributors-title">"Where the variation comes from"</h2>
+      <p>"Choose a part to solve it"</p>
     </header>
     if bench.ready is some(stackup) {
       <Ranking stackup={stackup}/>
@@ -56,7 +57,8 @@ view Ranking(stackup: Stackup) {
       match field {
         "place" => "{line.place}"
         "title" => <span class="part">
-          <Tag id={line.id}/><span class="name">{line.title}</span>
+          <Tag id={line.id}/>
+          <button class="link name" on.click={bench.solve_for(line.id)}>{line.title}</button>
         </span>
         "band" => "{microns(line.band)}"
         "worst" => <Share kind="worst" percent={line.worst}/>

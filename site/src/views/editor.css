@@ -29,6 +29,8 @@ button.direction.opens { color: var(--primary-text); background: color-mix(in sr
 
 .actions { display: flex; align-items: center; justify-content: end; gap: 0.2rem }
 
+.solve { height: 2.1rem; color: var(--primary-text) }
+
 .advice { grid-column: 1 / -1; flex-basis: 100%; margin: 0.2rem 0; color: var(--bad); font-size: 0.85rem; text-align: right }
 
 footer {

@@ -77,6 +77,15 @@ view RowFields(row: Row) {
     }
     <div class="actions">
       <button
+        class="small solve"
+        aria-label="Solve {title}"
+        data-tip="Find the widest tolerance that this can have"
+        disabled={bench.ready is none}
+        on.click={bench.solve_for(row.id)}
+      >
+        "Solve"
+      </button>
+      <button
         class="icon ghost small"
         aria-label="Remove {title}"
         on.click={bench.remove_row(row.id)}
@@ -104,6 +113,7 @@ view DirectionButton(row: Row) {
     class="direction small"
     class.opens={opens}
     aria-label="{row.title()} {row.direction.name} the gap"
+    data-tip="Making this longer {if opens { "widens" } else { "narrows" }} the gap. Click to reverse it."
     on.click={bench.flip(row.id)}
   >
     <Icon name={if opens { icons.arrow_right } else { icons.arrow_left }}/>

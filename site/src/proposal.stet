@@ -1,0 +1,79 @@
+// What the solver found for one dimension, with the answer that taking it would give.
+import ./budget { Basis }
+import ./chain { Part, worst_case }
+import ./fit { Answer }
+import ./millimeters { mm }
+import ./solver { widest, widest_equal }
+import ./stackup { Dimension, Stackup }
+import ./wording { microns }
+
+// `equal` is the widest ± tolerance, unless that's nothing or is the proposal itself.
+pub data Proposal { part: Part, answer: Answer, equal: Part? }
+
+pub type Outcome = proposed(Proposal) | refused(reason: Text)
+
+pub fn solve(stackup: Stackup, dimension: Dimension, basis: Basis) -> Outcome {
+  others = stackup.parts_except(dimension.id)
+  required = stackup.required
+  match widest(others, dimension.part, required, basis) {
+    :found(part) => {
+      equal = widest_equal(others, dimension.part, required, basis)
+      :proposed(Proposal {
+        part,
+        answer: fit.answer(others + [part], required),
+        equal: if equal == part or equal?.band() == 0 { none } else { equal },
+      })
+    }
+    :no_room => :refused(why_no_room(others, required.limits().width(), basis))
+    :out_of_reach => :refused(
+      "It would have to be shorter than nothing, or longer than 10 m. Check the sizes and directions."
+    )
+  }
+}
+
+fn why_no_room(others: [Part], room: Int, basis: Basis) -> Text {
+  cause = match basis {
+    :worst_case => "The other parts vary by {microns(worst_case(others).width())}, and the gap may vary by only {microns(room)}."
+    :statistical =>
+      "The likely spread of the other parts takes up all {microns(room)} that the gap may vary."
+  }
+
+  "{cause} Even a perfect part here wouldn't be enough, so tighten another one first."
+}
+
+// A part as it's written on a drawing.
+pub fn callout(part: Part) -> Text {
+  if part.over == part.under { return "{mm(part.size)} ±{mm(part.over)}" }
+  "{mm(part.size)} +{mm(part.over)} −{mm(part.under)}"
+}
+
+pub fn band_change(now: Part, proposed: Part) -> Text {
+  change = proposed.band() - now.band()
+  comparison = if change == 0 {
+    "as wide as"
+  } else if change > 0 {
+    "{microns(change)} wider than"
+  } else {
+    "{microns(-change)} narrower than"
+  }
+
+  "A band of {microns(proposed.band())}, {comparison} now."
+}
+
+// What someone should notice before they take a proposal.
+pub fn cautions(now: Part, proposed: Part) -> List<Text> {
+  var found = List<Text>()
+  if proposed.size != now.size {
+    found.push("The size has to change from {mm(now.size)}, where no tolerance would fit.")
+  }
+
+  if proposed.band() == 0 {
+    found.push("That leaves no tolerance at all, which no shop can hold.")
+  }
+
+  if proposed.under > proposed.size {
+    found.push("Its lower limit is below zero, which suits an offset but not a solid part.")
+  }
+
+  found
+}

@@ -1,0 +1,85 @@
+import test_tabs { BrowserTab, css, open_tab, role }
+
+with test_tabs
+
+fn offer(tab: BrowserTab, basis: Basis) -> List<Text> { tab.texts(css(".{basis.name} > p")) }
+
+fn headline(tab: BrowserTab) -> Text { tab.texts(css(".verdict h2")).join("") }
+
+test "choosing a dimension offers a guaranteed tolerance, and a wider one that isn't" {
+  tab = open_tab("/")
+  tab.click("Solve Load cell")
+  expect offer(tab, :worst_case) == [
+    "14.000 +0.000 −0.050",
+    "A band of 50 µm, 10 µm wider than now.",
+    "Guaranteed to fit",
+    "Expected not to fit: None",
+  ]
+
+  // 190 squared, less the others' 5400, is 175.2 squared. The limits are then 3.018 deviations out.
+  expect offer(tab, :statistical) == [
+    "14.000 +0.062 −0.112",
+    "A band of 174 µm, 134 µm wider than now.",
+    "Likely to fit, but not guaranteed",
+    "Expected not to fit: About 1 in 390",
+  ]
+  expect tab.texts(css(".worst_case .worst .bar span")) == ["0.060", "0.250"]
+  expect tab.texts(css(".statistical .worst .bar span")) == ["−0.002", "0.312"]
+}
+
+test "taking the guaranteed tolerance fills in the row, and a micron more loses the guarantee" {
+  tab = open_tab("/")
+  tab.click("Solve Load cell")
+  tab.click("Use 14.000 +0.000 −0.050")
+  expect not tab.is_visible(role(:dialog))
+  expect tab.value("Over of Load cell") == "0.000" and tab.value("Under of Load cell") == "0.050"
+  expect headline(tab) == "Guaranteed to fit"
+  tab.type("Under of Load cell", "0.051")
+  expect headline(tab) == "Likely to fit, but not guaranteed"
+}
+
+test "an equal tolerance can be taken instead" {
+  // The gap's middle would be 130, which is 70 from its nearer limit. 140² - 5400 is 119.2².
+  tab = open_tab("/")
+  tab.click("Solve Load cell")
+  expect tab.texts(css(".worst_case button")) == ["Use 14.000 +0.000 −0.050"]
+  tab.click("Or 14.000 ±0.059")
+  expect tab.value("Over of Load cell") == "0.059" and tab.value("Under of Load cell") == "0.059"
+  expect headline(tab) == "Likely to fit, but not guaranteed"
+}
+
+test "a new size is proposed in place of a negative tolerance" {
+  tab = open_tab("/")
+  tab.click("Solve Ground shim")
+  expect offer(tab, :worst_case)[0] == "3.885 ±0.010"
+  expect tab.texts(css(".caution"))
+    == ["The size has to change from 3.900, where no tolerance would fit."]
+  tab.click("Use 3.885 ±0.010")
+  expect tab.value("Size of Ground shim") == "3.885" and headline(tab) == "Guaranteed to fit"
+}
+
+test "when the others leave no room it says so, and another dimension can be chosen" {
+  tab = open_tab("/")
+  tab.type("Largest gap", "0.2")
+  tab.click("Solve Ground shim")
+  expect offer(tab, :worst_case)[1]
+    .starts_with("The other parts vary by 170 µm, and the gap may vary by only 140 µm.")
+  expect tab.count(css(".worst_case button")) == 0
+  tab.type("Dimension to solve", "A · Fixture pocket")
+  expect offer(tab, :worst_case)[..2]
+    == ["48.000 +0.020 −0.000", "A band of 20 µm, 40 µm narrower than now."]
+}
+
+test "the ranking opens the solver too, and closing it changes nothing" {
+  tab = open_tab("/")
+  tab.click(css(".ranking button", text: "Platen"))
+  expect offer(tab, :worst_case)[0] == "8.000 +0.000 −0.030"
+  tab.press("escape")
+  expect not tab.is_visible(role(:dialog)) and tab.value("Over of Platen") == "0.010"
+}
+
+test "nothing can be solved while a field can't be read" {
+  tab = open_tab("/")
+  tab.type("Size of Platen", "8..")
+  expect tab.is_disabled("Solve Load cell")
+}
