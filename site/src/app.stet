@@ -1,11 +1,14 @@
 import icons { Icon }
+import widgets/dialog
 import widgets/tooltips
 import ./bench
+import ./sheet { untitled }
 import ./views/chain_drawing { ChainDrawing }
 import ./views/contributors { Contributors }
 import ./views/editor { Editor }
 import ./views/result { Result }
 import ./views/solver_dialog { SolverDialog }
+import ./views/toolbar { Toolbar }
 
 view Page() {
   <div class="app">
@@ -14,16 +17,17 @@ view Page() {
       <input
         class="title"
         aria-label="Title"
-        placeholder="Untitled stack-up"
+        placeholder={untitled}
         autocomplete="off"
         value={bench.current.title}
         on.input={bench.set_title(value)}
       />
+      <Toolbar/>
     </header>
     <main>
       <div class="side">
         <ChainDrawing/>
-        <Editor/>
+        <Editor key={bench.current_id}/>
       </div>
       <div class="side">
         <Result/>
@@ -31,6 +35,7 @@ view Page() {
       </div>
     </main>
     <SolverDialog/>
+    <dialog.ConfirmDialog/>
     <tooltips.Tooltips/>
   </div>
 }

@@ -1,44 +1,83 @@
-// The stack-up that's open, and every way to change it.
+// The stack-up that's open, and every way to change it. Each change is saved at once.
+import storage
 import extra/sortable { Move }
 import ./chain { Part }
 import ./examples
-import ./sheet { End, Id, Measure, Sheet }
+import ./sheet { End, Id, Measure, Row, Sheet }
+import ./shelf { Shelf }
 import ./stackup
 
-pub var current = examples.fixture
+live saved = storage.slot("stack-ups", Shelf(examples.fixture), on.outside_change: start_afresh())
+
+// Each tab has a stack-up of its own open, so that two can be compared.
+var open_id = @saved.value.last_opened
 
 // The dimension that the solver is open on.
 pub var solving: Id? = none
+
+pub live entries = @saved.value.entries
+pub live current_id = @saved.value.entry(@open_id).id
+pub live current = @saved.value.entry(@open_id).sheet
 
 // These are none while any field can't be read.
 pub live ready = stackup.read(@current)
 pub live answer = @ready?.answer()
 
-pub fn set_title(text: Str) { @current.title = text }
+pub fn open(id: Int) {
+  @saved.change(it => it.last_opened = id)
+  @open_id = id
+  start_afresh()
+}
 
-pub fn set_name(id: Id, text: Str) { @current.change_row(id, row => row.name = text) }
+pub fn add(sheet: Sheet) { open(@saved.change(it => it.add(sheet))) }
+
+pub fn duplicate() { add(Sheet { ..@current, title: "{@current.name()}, copy" }) }
+
+pub fn delete(id: Int) {
+  @saved.change(it => it.delete(id))
+  open(@current_id)
+}
+
+// Forgets whatever belonged to the sheet that was showing.
+fn start_afresh() { stop_solving() }
+
+fn save(sheet: Sheet) {
+  id = @current_id
+  @saved.change(it => it.save(id, sheet))
+}
+
+fn change(make_change: fn(edit Sheet)) {
+  var changed = copy @current
+  make_change(edit changed)
+  save(changed)
+}
+
+pub fn set_title(text: Str) { change(it => it.title = text) }
+
+pub fn set_name(id: Id, text: Str) { change(it => it.change_row(id, row => row.name = text)) }
 
 pub fn set_measure(id: Id, measure: Measure, text: Str) {
-  @current.change_row(id, row => row.enter(measure, text))
+  change(it => it.change_row(id, row => row.enter(measure, text)))
 }
 
-pub fn set_gap(end: End, text: Str) { @current.enter_gap(end, text) }
+pub fn set_gap(end: End, text: Str) { change(it => it.enter_gap(end, text)) }
 
 pub fn flip(id: Id) {
-  @current.change_row(
-    id,
-    row => row.direction = if row.direction == :opens { :closes } else { :opens },
-  )
+  change(it => it.change_row(id, row => row.direction = row.direction.opposite()))
 }
 
-pub fn add_row() -> Id? { @current.add_row() }
+pub fn add_row() -> Id? {
+  var id: Id? = none
+  change(it => id = it.add_row())
+  id
+}
 
-pub fn remove_row(id: Id) { @current.remove_row(id) }
+pub fn remove_row(id: Id) { change(it => it.remove_row(id)) }
 
 pub fn move_row(move: Move<Id>) {
-  var rows: List<sheet.Row> = @current.rows
+  var rows: List<Row> = @current.rows
   move.apply(edit rows, row => row.id)
-  @current.rows = rows
+  change(it => it.rows = rows)
 }
 
 pub fn solve_for(id: Id) { @solving = id }
@@ -47,6 +86,6 @@ pub fn stop_solving() { @solving = none }
 
 // Takes one of the solver's proposals.
 pub fn accept(id: Id, part: Part) {
-  @current.change_row(id, row => row.set_part(part))
+  change(it => it.change_row(id, row => row.set_part(part)))
   stop_solving()
 }

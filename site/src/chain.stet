@@ -12,6 +12,10 @@ pub type Length = Int where 0 <= it <= longest
 pub type Direction = opens | closes
 pub Direction is Json
 
+pub fn Direction.opposite(self) -> Direction {
+  if self == :opens { :closes } else { :opens }
+}
+
 // A part may be made anywhere from `size - under` to `size + over`.
 pub data Part { direction: Direction, size: Length, over: Length, under: Length }
 

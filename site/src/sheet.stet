@@ -30,6 +30,12 @@ pub data Sheet is Json {
   largest_gap: Text = "",
 }
 
+pub const untitled = "Untitled stack-up"
+
+pub fn Sheet.name(self) -> Text {
+  if @title.is_blank() { untitled } else { @title.trim() }
+}
+
 pub fn letter(id: Id) -> Text {
   last = Char(u8('A' + id % 26))
   if id < 26 { "{last}" } else { "A{last}" }

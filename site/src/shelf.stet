@@ -1,0 +1,37 @@
+// All the stack-ups that are saved in this browser.
+import json { Json }
+import ./sheet { Sheet }
+
+pub data Entry is Json { key id: Int, sheet: Sheet }
+
+// An id is never used again, so a tab can't mistake a new stack-up for one that was deleted.
+pub data Shelf is Json { entries: List<Entry>, next_id: Int, last_opened: Int }
+  where entries.size > 0
+
+pub fn Shelf.new(take first: Sheet) -> Shelf {
+  Shelf { entries: [Entry { id: 0, sheet: first }], next_id: 1, last_opened: 0 }
+}
+
+// The entry with this id, or the newest if that one has been deleted.
+pub fn Shelf.entry(self, id: Int) -> Entry {
+  @entries.first_where(it => it.id == id) else @entries[@entries.size - 1]
+}
+
+pub fn Shelf.save(edit self, id: Int, take sheet: Sheet) {
+  if edit @entries.first_where(it => it.id == id) is some(entry) { entry.sheet = sheet }
+}
+
+// Returns the sheet's id. One that's already on the shelf isn't added a second time.
+pub fn Shelf.add(edit self, take sheet: Sheet) -> Int {
+  if @entries.first_where(it => it.sheet == sheet) is some(same) { return same.id }
+  @entries.push(Entry { id: @next_id, sheet })
+  @next_id += 1
+  @next_id - 1
+}
+
+// An empty sheet takes the place of the last one, so that there's always one to show.
+pub fn Shelf.delete(edit self, id: Int) {
+  rest = @entries.filter(it => it.id != id)
+  @entries = if rest.is_empty() { [Entry { id: @next_id, sheet: Sheet {} }] } else { rest }
+  @next_id += 1
+}

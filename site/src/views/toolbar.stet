@@ -1,0 +1,49 @@
+// The buttons that act on a whole stack-up.
+import icons { Icon }
+import widgets/dialog
+import widgets/menus
+import ../bench
+import ../examples
+import ../sheet { Sheet }
+
+pub view Toolbar() {
+  <div class="toolbar">
+    <StackupMenu/>
+  </div>
+}
+
+view StackupMenu() {
+  <menus.Menu>
+    view label() { <Icon name={icons.folder_open}/>"Stack-ups" }
+    for entry in bench.entries {
+      <menus.RadioItem checked={entry.id == bench.current_id} on.click={bench.open(entry.id)}>
+        {entry.sheet.name()}
+      </menus.RadioItem>
+    }
+    <hr/>
+    <menus.MenuItem on.click={bench.add(Sheet {})}>"New stack-up"</menus.MenuItem>
+    <menus.Submenu>
+      view label() { "New from an example" }
+      for example in examples.all key example.title {
+        <menus.MenuItem on.click={bench.add(example)}>{example.title}</menus.MenuItem>
+      }
+    </menus.Submenu>
+    <menus.MenuItem on.click={bench.duplicate()}>"Duplicate this one"</menus.MenuItem>
+    <menus.MenuItem on.click={delete_current()}>"Delete this one…"</menus.MenuItem>
+  </menus.Menu>
+}
+
+action delete_current() {
+  skip if running
+
+  id = bench.current_id
+  question = "Delete “{bench.current.name()}”?"
+  if await dialog.confirm(
+    question,
+    detail: "This can't be undone.",
+    accept: "Delete",
+    is_destructive: true,
+  ) {
+    bench.delete(id)
+  }
+}

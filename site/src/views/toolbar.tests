@@ -1,0 +1,96 @@
+import test_tabs { BrowserTab, css, open_tab, role }
+
+with test_tabs
+
+fn choose(tab: BrowserTab, item: Str) {
+  tab.click("Stack-ups")
+  tab.click(item)
+}
+
+fn listed(tab: BrowserTab) -> List<Text> {
+  tab.click("Stack-ups")
+  names = tab.texts(role(:menuitemradio))
+  tab.press("escape")
+  names
+}
+
+fn open_dowel(tab: BrowserTab) {
+  choose(tab, "New from an example")
+  tab.click(role(:menuitem, "Press-fit dowel"))
+}
+
+test "a reload keeps the stack-up that's open, even half typed" {
+  tab = open_tab("/")
+  open_dowel(tab)
+  tab.type("Over of Dowel", "0.0x")
+  tab.reload()
+  expect tab.value("Title") == "Press-fit dowel" and tab.value("Over of Dowel") == "0.0x"
+  expect tab.is_visible("No answer yet")
+}
+
+test "a stack-up can be built from nothing" {
+  tab = open_tab("/")
+  choose(tab, "New stack-up")
+  expect tab.is_visible("No answer yet") and tab.count(css(".lane")) == 0
+  for (letter, size, over, under) in [("A", "20", ".03", ".002"), ("B", "19.9", ".007", ".011")] {
+    tab.click("Add a dimension")
+    tab.type("Size of Dimension {letter}", size)
+    tab.type("Over of Dimension {letter}", over)
+    tab.type("Under of Dimension {letter}", under)
+  }
+
+  expect tab.is_visible("Smallest gap: Enter a number of millimeters.")
+  tab.type("Smallest gap", "0.05")
+  tab.type("Largest gap", "0.15")
+  expect tab.is_visible("Guaranteed to fit") and tab.is_visible("0.091 to 0.141")
+}
+
+test "a duplicate is changed apart from its original" {
+  tab = open_tab("/")
+  choose(tab, "Duplicate this one")
+  tab.type("Size of Platen", "7")
+  expect listed(tab) == ["Implant test fixture", "Implant test fixture, copy"]
+  choose(tab, "Implant test fixture")
+  expect tab.value("Size of Platen") == "8.000"
+}
+
+test "deleting asks first, and the last one leaves an empty sheet" {
+  tab = open_tab("/")
+  open_dowel(tab)
+  choose(tab, "Delete this one…")
+  tab.click("Cancel")
+  expect listed(tab) == ["Implant test fixture", "Press-fit dowel"]
+  for left in ["Implant test fixture", "Untitled stack-up"] {
+    choose(tab, "Delete this one…")
+    tab.click("Delete")
+    expect listed(tab) == [left]
+  }
+}
+
+test "two tabs can work on two stack-ups without losing either's changes" {
+  (first, second) = (open_tab("/"), open_tab("/"))
+  open_dowel(second)
+  first.type("Size of Platen", "7.5")
+  second.type("Size of Dowel", "6.1")
+  first.type("Over of Platen", "0.2")
+  choose(second, "Implant test fixture")
+  expect second.value("Size of Platen") == "7.5" and second.value("Over of Platen") == "0.2"
+  choose(first, "Press-fit dowel")
+  expect first.value("Size of Dowel") == "6.1"
+}
+
+test "the solver closes when another tab changes the sheet, and stays closed" {
+  (first, second) = (open_tab("/"), open_tab("/"))
+  first.click("Solve Platen")
+  expect first.is_visible(role(:dialog))
+  second.type("Size of Platen", "")
+  second.type("Size of Platen", "8")
+  expect not first.is_visible(role(:dialog))
+}
+
+test "saved text that's damaged gives the example" {
+  tab = open_tab("/")
+  tab.store(:local, "stack-ups", `{"entries": [], "next_id": 0, "last_opened": 0}`)
+  tab.reload()
+  expect tab.value("Title") == "Implant test fixture"
+}
