@@ -1,7 +1,9 @@
 import icons { Icon }
 import widgets/dialog
+import widgets/shortcuts { Command }
+import widgets/toasts
 import widgets/tooltips
-import ./bench
+import ./bench { Travel }
 import ./sheet { untitled }
 import ./views/chain_drawing { ChainDrawing }
 import ./views/contributors { Contributors }
@@ -10,8 +12,18 @@ import ./views/result { Result }
 import ./views/solver_dialog { SolverDialog }
 import ./views/toolbar { Toolbar }
 
+const commands = [
+  Command { id: Travel.undo, label: "Undo", keys: "mod+z" },
+  Command { id: Travel.redo, label: "Redo", keys: "mod+shift+z" },
+]
+
 view Page() {
-  <div class="app">
+  var listener = shortcuts.Listener()
+
+  <div
+    class="app"
+    on.keydown={if @listener.press(event, commands) is some(direction) { bench.travel(direction) }}
+  >
     <header class="top">
       <h1><Icon name={icons.ruler_dimension_line}/>"Will the Parts Fit?"</h1>
       <input
@@ -36,6 +48,7 @@ view Page() {
     </main>
     <SolverDialog/>
     <dialog.ConfirmDialog/>
+    <toasts.ToastList/>
     <tooltips.Tooltips/>
   </div>
 }

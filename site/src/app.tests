@@ -88,3 +88,14 @@ test "a new row has to be filled in before there's an answer" {
   tab.click("Remove Foil")
   expect figures(tab)[0] == "0.050 to 0.230"
 }
+
+test "leaving a field shows how it was read, and leaves a mistake as it was typed" {
+  tab = open_tab("/")
+  tab.type("Over of Platen", ",02")
+  expect tab.value("Over of Platen") == ",02"
+  tab.type("Under of Platen", "0.0125")
+  tab.type("Smallest gap", "-.1")
+  tab.press("enter")
+  expect tab.value("Over of Platen") == "0.020" and tab.value("Smallest gap") == "-0.100"
+  expect tab.value("Under of Platen") == "0.0125"
+}

@@ -1,6 +1,7 @@
 // The stack-up that's open, and every way to change it. Each change is saved at once.
 import storage
 import extra/sortable { Move }
+import extra/undo { History }
 import ./chain { Part }
 import ./examples
 import ./sheet { End, Id, Measure, Row, Sheet }
@@ -14,6 +15,15 @@ var open_id = @saved.value.last_opened
 
 // The dimension that the solver is open on.
 pub var solving: Id? = none
+
+var history = History<Sheet>.new()
+
+// A run of keys in one field is one step to undo.
+type Field = title | name(Id) | measure(Id, Measure) | gap(End)
+var typing_in: Field? = none
+
+pub live can_undo = @history.can_undo()
+pub live can_redo = @history.can_redo()
 
 pub live entries = @saved.value.entries
 pub live current_id = @saved.value.entry(@open_id).id
@@ -39,28 +49,53 @@ pub fn delete(id: Int) {
 }
 
 // Forgets whatever belonged to the sheet that was showing.
-fn start_afresh() { stop_solving() }
+fn start_afresh() {
+  @open_id = @current_id
+  @history.clear()
+  @typing_in = none
+  stop_solving()
+}
 
 fn save(sheet: Sheet) {
   id = @current_id
   @saved.change(it => it.save(id, sheet))
 }
 
-fn change(make_change: fn(edit Sheet)) {
+fn change(make_change: fn(edit Sheet), field: Field? = none) {
   var changed = copy @current
   make_change(edit changed)
+  if changed == @current { return }
+  if field is none or field != @typing_in { @history.record(@current) }
+  @typing_in = field
   save(changed)
 }
 
-pub fn set_title(text: Str) { change(it => it.title = text) }
+pub type Travel = undo | redo
 
-pub fn set_name(id: Id, text: Str) { change(it => it.change_row(id, row => row.name = text)) }
-
-pub fn set_measure(id: Id, measure: Measure, text: Str) {
-  change(it => it.change_row(id, row => row.enter(measure, text)))
+pub fn travel(direction: Travel) {
+  var sheet = copy @current
+  has_moved = if direction == :undo { @history.undo(edit sheet) } else { @history.redo(edit sheet) }
+  @typing_in = none
+  if has_moved { save(sheet) }
 }
 
-pub fn set_gap(end: End, text: Str) { change(it => it.enter_gap(end, text)) }
+pub fn set_title(text: Str) { change(it => it.title = text, field: :title) }
+
+pub fn set_name(id: Id, text: Str) {
+  change(it => it.change_row(id, row => row.name = text), field: :name(id))
+}
+
+pub fn set_measure(id: Id, measure: Measure, text: Str) {
+  change(it => it.change_row(id, row => row.enter(measure, text)), field: :measure(id, measure))
+}
+
+pub fn set_gap(end: End, text: Str) { change(it => it.enter_gap(end, text), field: :gap(end)) }
+
+// Shows how the numbers were read, once someone has left a field. It's no step of its own.
+pub fn finish_typing() {
+  @typing_in = none
+  if @current.tidied() != @current { save(@current.tidied()) }
+}
 
 pub fn flip(id: Id) {
   change(it => it.change_row(id, row => row.direction = row.direction.opposite()))

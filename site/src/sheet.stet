@@ -146,3 +146,18 @@ pub fn Sheet.remove_row(edit self, id: Id) {
 pub fn Sheet.change_row(edit self, id: Id, change: fn(edit Row)) {
   if edit @rows.first_where(row => row.id == id) is some(row) { change(edit row) }
 }
+
+// The same sheet, with all three decimals in each number that can be read.
+pub fn Sheet.tidied(self) -> Sheet {
+  var tidy = copy self
+  for row in @rows {
+    for measure in Measure.all {
+      length = row.length(measure) else continue
+      tidy.change_row(row.id, it => it.enter(measure, entry(length)))
+    }
+  }
+
+  for end in End.all { tidy.enter_gap(end, entry(@gap(end) else continue)) }
+
+  tidy
+}

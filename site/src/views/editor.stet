@@ -165,6 +165,7 @@ view LengthField(
       spellcheck="false"
       value={text}
       on.input={on.enter(value)}
+      on.change={bench.finish_typing()}
     />
   </div>
 }

@@ -4,10 +4,37 @@ import widgets/dialog
 import widgets/menus
 import ../bench
 import ../examples
+import ../sharing
 import ../sheet { Sheet }
 
 pub view Toolbar() {
   <div class="toolbar">
+    <button
+      class="icon ghost"
+      aria-label="Undo"
+      data-tip="Undo"
+      disabled={not bench.can_undo}
+      on.click={bench.travel(:undo)}
+    >
+      <Icon name={icons.undo_2}/>
+    </button>
+    <button
+      class="icon ghost"
+      aria-label="Redo"
+      data-tip="Redo"
+      disabled={not bench.can_redo}
+      on.click={bench.travel(:redo)}
+    >
+      <Icon name={icons.redo_2}/>
+    </button>
+    <button
+      class="icon ghost"
+      aria-label="Copy link"
+      data-tip="Copy a link to this stack-up"
+      on.click={sharing.copy_link()}
+    >
+      <Icon name={icons.link}/>
+    </button>
     <StackupMenu/>
   </div>
 }

@@ -74,9 +74,9 @@ test "two tabs can work on two stack-ups without losing either's changes" {
   second.type("Size of Dowel", "6.1")
   first.type("Over of Platen", "0.2")
   choose(second, "Implant test fixture")
-  expect second.value("Size of Platen") == "7.5" and second.value("Over of Platen") == "0.2"
+  expect second.value("Size of Platen") == "7.500" and second.value("Over of Platen") == "0.2"
   choose(first, "Press-fit dowel")
-  expect first.value("Size of Dowel") == "6.1"
+  expect first.value("Size of Dowel") == "6.100"
 }
 
 test "the solver closes when another tab changes the sheet, and stays closed" {
@@ -93,4 +93,33 @@ test "saved text that's damaged gives the example" {
   tab.store(:local, "stack-ups", `{"entries": [], "next_id": 0, "last_opened": 0}`)
   tab.reload()
   expect tab.value("Title") == "Implant test fixture"
+}
+
+test "undo takes back a run of typing, a removal and a proposal, one at a time" {
+  tab = open_tab("/")
+  expect tab.is_disabled("Undo")
+  for typed in ["7", "7.", "7.9"] { tab.type("Size of Platen", typed) }
+  tab.click("Remove Base plate")
+  tab.click("Undo")
+  expect tab.value("Size of Base plate") == "10.000" and tab.value("Size of Platen") == "7.900"
+  tab.click("Undo")
+  expect tab.value("Size of Platen") == "8.000" and tab.is_disabled("Undo")
+  tab.click("Solve Platen")
+  tab.click("Use 8.000 +0.000 −0.030")
+  expect tab.is_disabled("Redo")
+  tab.press("control+z")
+  expect tab.value("Under of Platen") == "0.010"
+  tab.press("control+shift+z")
+  expect tab.value("Under of Platen") == "0.030"
+}
+
+test "undo never reaches into another stack-up, or over another tab's work" {
+  tab = open_tab("/")
+  tab.click("Remove Platen")
+  open_dowel(tab)
+  expect tab.is_disabled("Undo")
+  tab.click("Remove Dowel")
+  expect not tab.is_disabled("Undo")
+  open_tab("/").type("Title", "Reamer trial")
+  expect tab.is_disabled("Undo")
 }

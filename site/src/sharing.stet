@@ -1,0 +1,37 @@
+// Copies a link to the open stack-up, and opens one that someone has sent.
+import browser { window }
+import router
+import widgets/toasts
+import ./bench
+import ./link
+
+pub action copy_link() {
+  skip if running
+
+  address = "{window.origin}{router.url.cut('#').0}#{link.fragment_for(bench.current)}"
+  if await Clipboard.write(address) {
+    toasts.show("Copied a link that holds this whole stack-up.", kind: :success)
+  } else {
+    toasts.show("This browser wouldn't copy the link.", kind: :error)
+  }
+}
+
+// A shared stack-up goes beside the saved ones, and never over one of them.
+task open_shared_link {
+  restart on router.fragment()
+
+  if not link.is_shared(router.fragment()) { return }
+  if link.sheet_in(router.fragment()) is some(sheet) {
+    bench.add(sheet)
+    toasts.show("Opened “{sheet.name()}” from the link.")
+  } else {
+    toasts.show(
+      "That link is damaged or cut short, so it wasn't opened.",
+      kind: :error,
+      duration: 0s,
+    )
+  }
+
+  // Otherwise a reload would bring back the link's version in place of any later edits.
+  router.replace("#")
+}

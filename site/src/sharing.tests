@@ -1,0 +1,33 @@
+import test_tabs { css, open_tab }
+import ./examples
+
+with test_tabs
+
+test "a link carries the stack-up to another browser, and leaves what's saved there alone" {
+  tab = open_tab("/")
+  tab.type("Size of Platen", "7.98")
+  tab.click("Copy link")
+  fragment = (tab.copied() else "").cut('#').1 else panic("the link has no fragment")
+  other = open_tab("/#{fragment}", browser: "colleague")
+  expect other.value("Size of Platen") == "7.980" and other.is_visible("Guaranteed to fit")
+  other.type("Title", "Mine now")
+  other.reload()
+  expect other.value("Title") == "Mine now"
+  other.click("Stack-ups")
+  other.click("Implant test fixture")
+  expect other.value("Size of Platen") == "8.000"
+}
+
+test "opening a link twice adds it once" {
+  address = "/#{link.fragment_for(examples.all[2])}"
+  tab = open_tab(address)
+  tab.visit(address)
+  tab.click("Stack-ups")
+  expect tab.texts(css("[role=menuitemradio]")) == ["Implant test fixture", "Press-fit dowel"]
+}
+
+test "a link that's cut short is reported" {
+  tab = open_tab("/#{link.fragment_for(examples.all[2]).first_bytes(101)}")
+  expect tab.is_visible("That link is damaged or cut short, so it wasn't opened.")
+  expect tab.value("Title") == "Implant test fixture"
+}
