@@ -9,6 +9,7 @@
   --desk: light-dark(#edf1f6, #0b111a);
   --paper: light-dark(#fff, #141c28);
   --rule: light-dark(#d8dfe9, #293547);
+  --likely: light-dark(#1f5fbf, #5b9dff);
   --worst: light-dark(#3a475a, #b9c5d6);
   --good: light-dark(#0d7045, #5fd6a0);
   --caution: light-dark(#8f5400, #f4bd5c);
@@ -57,4 +58,8 @@ html, body { background: var(--desk) }
 
 @media (max-width: 40rem) {
   .panel { padding: 0.85rem }
+}
+
+@media print {
+  html, body { background: none }
 }

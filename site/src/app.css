@@ -18,11 +18,23 @@ h1 {
 main { display: grid; grid-template-columns: minmax(0, 3fr) minmax(0, 2fr); gap: 1rem }
 .side { display: flex; flex-direction: column; gap: 1rem }
 
-@media (max-width: 70rem) {
+/* The answer stays in sight beside a long chain. */
+.answers { position: sticky; top: 1rem; align-self: start }
+
+@media print, (max-width: 76rem) {
   .app { max-width: 52rem }
   main { grid-template-columns: minmax(0, 1fr) }
+  .side { display: contents }
+  .answers > :global(.result) { order: -1 }
 }
 
 @media (max-width: 40rem) {
   .app { padding-inline: 0.6rem }
+  .top { justify-content: space-between; gap: 0.25rem }
+  .title { flex-basis: 100%; order: 1 }
+  h1 { font-size: 1.05rem }
+}
+
+@media print {
+  .app { padding: 0; print-color-adjust: exact }
 }

@@ -8,6 +8,7 @@ import ./sheet { untitled }
 import ./views/chain_drawing { ChainDrawing }
 import ./views/contributors { Contributors }
 import ./views/editor { Editor }
+import ./views/method { Method }
 import ./views/result { Result }
 import ./views/solver_dialog { SolverDialog }
 import ./views/toolbar { Toolbar }
@@ -41,11 +42,12 @@ view Page() {
         <ChainDrawing/>
         <Editor key={bench.current_id}/>
       </div>
-      <div class="side">
+      <div class="side answers">
         <Result/>
         <Contributors/>
       </div>
     </main>
+    <Method/>
     <SolverDialog/>
     <dialog.ConfirmDialog/>
     <toasts.ToastList/>

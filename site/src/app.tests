@@ -99,3 +99,14 @@ test "leaving a field shows how it was read, and leaves a mistake as it was type
   expect tab.value("Over of Platen") == "0.020" and tab.value("Smallest gap") == "-0.100"
   expect tab.value("Under of Platen") == "0.0125"
 }
+
+test "the page and the solver fit a phone, and the verdict stays by the fields" {
+  tab = open_tab("/")
+  tab.resize(360, 740)
+  tab.type("Smallest gap", "0.05")
+  expect tab.texts(css(".reminder")) == ["Guaranteed to fit"]
+  expect not tab.overflows_horizontally(css("html"))
+  expect not tab.overflows_horizontally(css(".ranking"))
+  tab.click("Solve Load cell")
+  expect not tab.overflows_horizontally(css("dialog"))
+}

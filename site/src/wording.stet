@@ -4,6 +4,8 @@ import ./fit { Answer, Required }
 import ./millimeters { mm }
 import ./sheet { End, Measure, Sheet }
 
+pub const no_answer = "No answer yet"
+
 pub fn range(limits: Limits) -> Text { "{mm(limits.low)} to {mm(limits.high)}" }
 
 pub fn microns(count: Int) -> Text { "{count.with_commas()} µm" }

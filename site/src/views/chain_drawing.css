@@ -58,7 +58,7 @@ h2 { color: inherit }
   translate: 0 -50%;
 }
 
-.opens::before, .closes::before { width: 100%; height: 1.5px }
+.opens::before, .closes::before { width: 100%; height: 1px }
 .opens::after, .closes::after { width: min(12px, 100%); height: 10px }
 .opens::after { right: 0; clip-path: polygon(0 0, 100% 50%, 0 100%) }
 .closes::after { left: 0; clip-path: polygon(100% 0, 0 50%, 100% 100%) }
@@ -66,6 +66,7 @@ h2 { color: inherit }
 .note {
   position: absolute;
   top: 50%;
+  z-index: 1;
   display: flex;
   align-items: center;
   gap: 0.3rem;
@@ -80,7 +81,7 @@ h2 { color: inherit }
 .note.inside { left: 50%; translate: -50% -50% }
 .note.after { left: calc(100% + 3px) }
 .note.before { right: calc(100% + 3px) }
-.note small { display: grid; color: inherit; font-size: 0.7rem }
+.note small { display: grid; color: inherit; font-size: 0.7rem; line-height: 1 }
 
 .gap { --gap-color: #ffc94d; color: var(--gap-color); font-weight: 600 }
 .gap .block { --color: var(--gap-color); min-width: 3px; background: var(--gap-color); box-shadow: 0 0 0 4px #ffc94d33 }

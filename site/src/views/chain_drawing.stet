@@ -83,6 +83,6 @@ view GapLane(gap: Int?, scale: Scale, build: Build) {
 
 // A note goes on its block if there's room, and otherwise on the side that has more.
 fn note_place(span: Span) -> Literal {
-  if span.width >= 24.0 { return "inside" }
+  if span.width >= 36.0 { return "inside" }
   if span.left + span.width / 2.0 < 50.0 { "after" } else { "before" }
 }

@@ -31,9 +31,9 @@ test "each block is to scale, and starts where the last one ended" {
 
 test "parts that overlap are called an interference" {
   tab = open_tab("/")
-  expect not tab.is_visible("interference")
+  expect not tab.has_text(css(".lane.gap"), "interference")
   tab.type("Size of Platen", "8.15")
-  expect sizes(tab).last() == "−0.050" and tab.is_visible("interference")
+  expect sizes(tab).last() == "−0.050" and tab.has_text(css(".lane.gap"), "interference")
 }
 
 test "no gap is drawn while a row can't be read" {

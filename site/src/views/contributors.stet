@@ -32,7 +32,7 @@ pub view Contributors() {
   <section class="panel" aria-labelledby="contributors-title">
     <header>
       <h2 id="contributors-title">"Where the variation comes from"</h2>
-      <p>"Choose a part to solve it"</p>
+      if bench.ready is not none { <p>"Choose a part to solve it"</p> }
     </header>
     if bench.ready is some(stackup) {
       <Ranking stackup={stackup}/>

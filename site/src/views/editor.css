@@ -3,16 +3,18 @@
 .fields {
   display: grid;
   flex: 1;
-  grid-template-columns: minmax(0, 1fr) 5.75rem 6.25rem 5.25rem 5.25rem 6.75rem;
+  grid-template-columns: minmax(0, 1fr) 5.6rem 6.1rem 5.1rem 5.1rem 5.9rem;
   align-items: center;
   gap: 0 0.4rem;
   min-width: 0;
 }
 
-.headings { padding-left: 2rem; color: var(--muted-foreground); font-size: 0.8rem }
+.headings { padding-left: 2.45rem; color: var(--muted-foreground); font-size: 0.8rem }
 .headings .number { padding-right: 0.55rem; text-align: right }
 
-.rows { gap: 0 }
+.empty { padding: 1.5rem 0 0 }
+
+.rows { gap: 0; min-height: 0 }
 .rows > :global(li) { padding: 0.2rem 0; border: 0; background: var(--paper); box-shadow: none }
 
 input { width: 100%; min-width: 0; height: 2.1rem; min-height: 0; padding: 0 0.5rem }
@@ -48,12 +50,41 @@ footer {
 .required .length { flex: 0 1 5.75rem; font-weight: 400 }
 .required input { max-width: 5.75rem }
 
-@container (max-width: 38rem) {
-  .headings { display: none }
-  .rows > :global(li) { padding: 0.6rem 0 }
-  .fields { grid-template-columns: repeat(3, minmax(0, 1fr)); row-gap: 0.35rem }
-  .name { grid-area: 1 / 1 / 2 / 4 }
-  .length { grid-row: 2 }
-  button.direction { grid-area: 3 / 1 }
-  .actions { grid-area: 3 / 2 / 4 / 4 }
+.reminder {
+  position: sticky;
+  top: 0.4rem;
+  z-index: 2;
+  display: none;
+  margin: 0 0 0.5rem;
+  padding: 0.4rem;
+  border: 1px solid;
+  border-radius: 6px;
+  background: var(--wash);
+  color: var(--tone);
+  font-weight: 600;
+  text-align: center;
+  pointer-events: none;
+}
+
+@media screen and (max-width: 76rem) {
+  .reminder { display: block }
+}
+
+@media print {
+  .actions, footer > button { display: none }
+  .fields { grid-template-columns: minmax(0, 1fr) 5.6rem 6.1rem 5.1rem 5.1rem }
+}
+
+@container (max-width: 40rem) {
+  @media screen {
+    .headings { display: none }
+    .rows > :global(li) { padding: 0.6rem 0 }
+    .fields { grid-template-columns: repeat(3, minmax(0, 1fr)); row-gap: 0.35rem }
+    .name { grid-area: 1 / 1 / 2 / 4 }
+    .length { grid-row: 2 }
+    .required { flex-wrap: wrap }
+    .required > span:first-child { flex-basis: 100% }
+    button.direction { grid-area: 3 / 1 }
+    .actions { grid-area: 3 / 2 / 4 / 4 }
+  }
 }

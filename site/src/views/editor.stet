@@ -5,6 +5,7 @@ import ../bench
 import ../chain { most_parts }
 import ../millimeters { Mistake }
 import ../sheet { End, Measure, Row, letter }
+import ../wording
 import ./tag { Tag }
 
 pub view Editor() {
@@ -17,6 +18,7 @@ pub view Editor() {
       <h2 id="editor-title">"Dimensions"</h2>
       <p>"In millimeters, exact to the micron"</p>
     </header>
+    <Reminder/>
     if bench.current.rows.is_empty() {
       <p class="empty">
         "Start with the part that holds the others, then add what sits inside it."
@@ -47,6 +49,15 @@ pub view Editor() {
       <RequiredGap/>
     </footer>
   </section>
+}
+
+// On a narrow screen the result scrolls out of sight, so its headline stays by the fields.
+view Reminder() {
+  verdict = bench.answer?.verdict
+
+  <p class="reminder tone-{verdict?.name else "waiting"}" aria-hidden="true">
+    {verdict?.headline else wording.no_answer}
+  </p>
 }
 
 view RowFields(row: Row) {

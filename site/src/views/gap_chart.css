@@ -1,4 +1,4 @@
-.chart { --gutter: 4.6rem; padding-left: var(--gutter) }
+.chart { --gutter: 5.7rem; padding: 0 0.7rem 0 var(--gutter) }
 .plot { position: relative }
 
 .zone {
@@ -12,11 +12,11 @@
 
 svg { position: relative; display: block; width: 100%; height: var(--bell-height, 5.5rem); margin: 0.3rem 0 -0.4rem }
 polygon.whole { fill: color-mix(in srgb, var(--bad) 55%, var(--paper)) }
-polygon.fitting { fill: color-mix(in srgb, var(--primary) 42%, var(--paper)) }
+polygon.fitting { fill: color-mix(in srgb, var(--likely) 42%, var(--paper)) }
 
 .range { position: relative; height: 1.5rem; font-size: 0.8rem }
 .required { --fill: var(--good) }
-.likely { --fill: var(--primary) }
+.likely { --fill: var(--likely) }
 .worst { --fill: var(--worst) }
 
 .label { position: absolute; left: calc(-1 * var(--gutter)); color: var(--muted-foreground); line-height: 1.5rem }

@@ -15,13 +15,15 @@ pub view Result() {
         <p>{wording.explanation(answer, stackup.required)}</p>
       } else {
         <Icon name={icons.pencil_ruler}/>
-        <h2>"No answer yet"</h2>
+        <h2>{wording.no_answer}</h2>
         <p>{wording.next_step(bench.current)}</p>
       }
     </div>
     if bench.answer is some(answer) and bench.ready is some(stackup) {
       <GapChart answer={answer} required={stackup.required.limits()}/>
       <Figures answer={answer} required={stackup.required}/>
+    } else {
+      <p class="placeholder">"The gap's limits and its likely spread will be charted here."</p>
     }
   </section>
 }
@@ -40,19 +42,19 @@ view Figures(answer: Answer, required: Required) {
 
   <dl class="figures">
     <div>
-      <dt>"Worst case"</dt>
+      <dt>"Worst case, mm"</dt>
       <dd>{wording.range(answer.worst)}</dd>
       <dd class.out={not answer.worst.is_within(limits)}>{wording.margin(answer.worst, limits)}</dd>
     </div>
     <div>
-      <dt>"Likely, ±3σ"</dt>
+      <dt>"Likely (±3σ), mm"</dt>
       <dd>{wording.range(answer.likely)}</dd>
       <dd class.out={not answer.likely.is_within(limits)}>
         {wording.margin(answer.likely, limits)}
       </dd>
     </div>
     <div>
-      <dt>"Nominal gap"</dt>
+      <dt>"Nominal gap, mm"</dt>
       <dd>{mm(answer.nominal)}</dd>
     </div>
     <div>

@@ -35,13 +35,23 @@ pub view Toolbar() {
     >
       <Icon name={icons.link}/>
     </button>
+    <button
+      class="icon ghost wide-only"
+      aria-label="Print"
+      data-tip="Print, or save as a PDF"
+      on.click={Window.print()}
+    >
+      <Icon name={icons.printer}/>
+    </button>
     <StackupMenu/>
   </div>
 }
 
 view StackupMenu() {
-  <menus.Menu>
-    view label() { <Icon name={icons.folder_open}/>"Stack-ups" }
+  <menus.Menu class="opener" aria-label="Stack-ups">
+    view label() {
+      <Icon name={icons.folder_open}/><span class="wide-only">"Stack-ups"</span>
+    }
     for entry in bench.entries {
       <menus.RadioItem checked={entry.id == bench.current_id} on.click={bench.open(entry.id)}>
         {entry.sheet.name()}
