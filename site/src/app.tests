@@ -1,4 +1,8 @@
 import test_tabs { BrowserTab, css, open_tab }
+import ./chain { most_parts }
+import ./examples
+import ./link
+import ./sheet { Row, Sheet }
 
 with test_tabs
 
@@ -109,4 +113,28 @@ test "the page and the solver fit a phone, and the verdict stays by the fields" 
   expect not tab.overflows_horizontally(css(".ranking"))
   tab.click("Solve Load cell")
   expect not tab.overflows_horizontally(css("dialog"))
+}
+
+test "the longest chain of the largest parts is still exact" {
+  set_time_limit(120s)
+  rows =
+    List.filled_by(most_parts, id => Row { id, size: "10000", over: "9999.999", under: "10000" })
+  shared = Sheet { rows, smallest_gap: "-5000", largest_gap: "5000" }
+  tab = open_tab("/#{link.fragment_for(shared)}")
+
+  // The squares add up to 52 × 19,999,999², which is more than a float can hold exactly.
+  expect figures(tab)[0] == "−1039999.948 to 0.000"
+  expect figures(tab)[2] == "−592110.996 to −447888.952"
+  expect tab.count(css(".ranking .name")) == most_parts and tab.is_disabled("Add a dimension")
+}
+
+test "removing every row leaves a page that says what to do" {
+  tab = open_tab("/")
+  for row in examples.fixture.rows { tab.click("Remove {row.name}") }
+  expect explanation(tab) == "Add the dimensions that lead from one side of the gap to the other."
+}
+
+test "no run of clicks and keys breaks the page" {
+  set_time_limit(120s)
+  open_tab("/").run_random_steps(80)
 }

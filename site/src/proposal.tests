@@ -1,3 +1,4 @@
+import ./examples
 import ./samples { closing }
 
 test "a proposal that can't really be made comes with a caution" {
@@ -8,4 +9,22 @@ test "a proposal that can't really be made comes with a caution" {
 
 test "a band that only shifts is as wide as before" {
   expect band_change(closing(100, 5, 5), closing(100, 0, 10)) == "A band of 10 µm, as wide as now."
+}
+
+test "a proposal that's written into the sheet gives the answer that was shown" (
+  low: u8,
+  room: u8,
+  basis: Basis,
+) {
+  var sheet = examples.fixture
+  sheet.enter_gap(:smallest, mm(low))
+  sheet.enter_gap(:largest, mm(Int(low) + room))
+  before = stackup.read(sheet) else panic("the sheet is complete")
+  for dimension in before.dimensions {
+    :proposed(found) = solve(before, dimension, basis) else continue
+    var changed = copy sheet
+    changed.change_row(dimension.id, row => row.set_part(found.part))
+    expect stackup.read(changed)?.answer() == found.answer
+    expect basis.accepts(found.answer.verdict)
+  }
 }

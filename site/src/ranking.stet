@@ -16,6 +16,9 @@ pub data Contribution {
 }
 
 pub fn rank(bands: [Band]) -> List<Contribution> {
+  claim is_permutation(result.map(it => it.band), bands)
+  claim every i in 1..result.size { result[i - 1].band.width >= result[i].band.width }
+
   sorted = widest_first(bands)
   sorted.map(band => contribution(band, sorted))
 }
@@ -26,9 +29,6 @@ fn comes_before(a: Band, b: Band) -> Bool {
 }
 
 fn widest_first(bands: [Band]) -> List<Band> {
-  claim is_permutation(result, bands)
-  claim every i in 1..result.size { result[i - 1].width >= result[i].width }
-
   var sorted: List<Band> = bands
   sorted.sort_with(comes_before)
   sorted

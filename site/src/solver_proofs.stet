@@ -78,3 +78,18 @@ pub proof fn no_wider_equal_fits(
 
   budget_agrees_with_verdict(others, rival, whole, required)
 }
+
+pub proof fn order_never_changes_a_proposal(
+  others: Chain,
+  reordered: Chain,
+  part: Part,
+  required: Required,
+  basis: Basis,
+) {
+  require is_permutation(others, reordered)
+  claim widest(others, part, required, basis) == widest(reordered, part, required, basis)
+  claim widest_equal(others, part, required, basis)
+    == widest_equal(reordered, part, required, basis)
+
+  prove identical(budget_for(others, required), budget_for(reordered, required))
+}

@@ -34,3 +34,10 @@ test "moving a row past the one that it ties with changes the drawing, and no an
   expect tab.texts(css(".lane .tag")) == ["E", "A", "B", "C", "D", "F"]
   expect tab.texts(answers) == before
 }
+
+test "a move that's canceled leaves the rows where they were" {
+  tab = open_tab("/")
+  tab.focus("Move Platen")
+  for key in ["space", "up", "escape"] { tab.press(key) }
+  expect tab.texts(css(".lane .tag")) == ["A", "B", "C", "D", "E", "F"] and tab.is_disabled("Undo")
+}
