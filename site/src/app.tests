@@ -66,10 +66,16 @@ test "a mistake takes the answer away until it's mended" {
   tab.type("Under of Platen", "-0.01")
   expect headline(tab) == "No answer yet" and figures(tab) == []
   expect tab.texts(css(".advice"))
-    == ["Under: Leave out the sign. Sizes and tolerances are never negative."]
+    == ["Under: This takes no sign. If both limits lie to one side of the size, make one the size."]
   expect tab.attribute("Under of Platen", "aria-invalid") == "true"
   tab.type("Under of Platen", "0.01")
   expect figures(tab)[0] == "0.050 to 0.230" and tab.count(css(".advice")) == 0
+}
+
+test "a negative size is pointed to the direction" {
+  tab = open_tab("/")
+  tab.type("Size of Platen", "-8")
+  expect explanation(tab).ends_with("Its direction says whether it opens or closes the gap.")
 }
 
 test "limits that are the wrong way round are pointed out" {

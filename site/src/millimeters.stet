@@ -10,7 +10,8 @@ pub table Mistake | advice: Str {
   not_a_number    | "Enter a number of millimeters, such as 12.5."
   unclear_comma   | "That comma could mark thousands or decimals. Use a point, or leave it out."
   too_fine        | "Use at most three decimals, which is one micron."
-  signed          | "Leave out the sign. Sizes and tolerances are never negative."
+  signed          | "This takes no sign. If both limits lie to one side of the size, make one the size."
+  signed_size     | "This takes no sign. Its direction says whether it opens or closes the gap."
   too_long        | "That can be at most 10000 mm."
   gap_too_wide    | "That has to be within 5000 mm of zero."
   below_smallest  | "That can't be less than the smallest gap."

@@ -69,7 +69,10 @@ pub fn Row.enter(edit self, measure: Measure, text: Str) {
 }
 
 pub fn Row.mistake(self, measure: Measure) -> Mistake? {
-  _ = read_length(@entry(measure)) catch mistake { return mistake }
+  _ = read_length(@entry(measure)) catch mistake {
+    return if mistake == :signed and measure == :size { :signed_size } else { mistake }
+  }
+
   none
 }
 
