@@ -23,7 +23,6 @@ pub data Budget {
 pub fn budget_for(others: Chain, required: Required) -> Budget {
   claim never panics
 
-  proof spread.squares_are_within_the_width(others)
   worst = worst_case(others)
   Budget {
     room: required.high - required.low,
@@ -86,9 +85,6 @@ pub proof fn centering_never_hurts(budget: Budget, twice_middle: Int, band: Int,
 
   spec offset = max(twice_middle - budget.twice_ideal, budget.twice_ideal - twice_middle)
   claim budget.allows(budget.twice_ideal, band + offset, basis)
-
-  prove band <= budget.room - offset
-  prove band * offset <= (budget.room - offset) * offset
 }
 
 // Whether `whole` is the other parts and this one, in any order.

@@ -41,7 +41,7 @@ pub proof fn likely_is_within_worst(parts: [Part]) {
   rounding_decides_nothing(parts, worst_case(parts))
 }
 
-pub proof fn squares_are_within_the_width(parts: [Part]) {
+proof fn squares_are_within_the_width(parts: [Part]) {
   spec width = parts.sum(part => part.most_effect()) - parts.sum(part => part.least_effect())
   claim width >= 0 and parts.sum(part => part.band() * part.band()) <= width * width
 
