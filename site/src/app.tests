@@ -24,6 +24,7 @@ test "the page opens on a fixture that fits only statistically" {
     "0.098 to 0.182", "38 µm to spare",
     "0.100", "Under 1 in a million",
   ]
+  expect tab.texts(css(".figures .out")) == ["10 µm too tight"]
 }
 
 test "the verdict follows the required gap, to the micron" {

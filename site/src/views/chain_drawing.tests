@@ -26,6 +26,7 @@ test "each block is to scale, and starts where the last one ended" {
   expect block(tab, 2) == "left: 78%; width: 20%;"
   expect block(tab, 3) == "left: 50%; width: 28%;"
   expect block(tab, 7) == "left: 2%; width: 0.2%;"
+  expect tab.attribute(css(".lane:nth-child(2) .extension"), "style") == "left: 78%;"
   expect tab.count(css(".block.opens")) == 1 and tab.count(css(".block.closes")) == 5
 }
 

@@ -83,3 +83,13 @@ test "nothing can be solved while a field can't be read" {
   tab.type("Size of Platen", "8..")
   expect tab.is_disabled("Solve Load cell")
 }
+
+test "when even the others' likely spread is too wide, nothing is offered" {
+  // The others' squares add up to 6900, whose root is 83.07.
+  tab = open_tab("/")
+  tab.type("Largest gap", "0.143")
+  tab.click("Solve Ground shim")
+  expect offer(tab, :statistical)[1]
+    .starts_with("The likely spread of the other parts takes up all 83 µm")
+  expect tab.count(css(".option button")) == 0
+}

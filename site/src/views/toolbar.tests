@@ -123,3 +123,12 @@ test "undo never reaches into another stack-up, or over another tab's work" {
   open_tab("/").type("Title", "Reamer trial")
   expect tab.is_disabled("Undo")
 }
+
+test "typing again after an undo is a new step" {
+  tab = open_tab("/")
+  for name in ["Anvil", "Ram"] {
+    tab.type("Name of E", name)
+    tab.click("Undo")
+    expect tab.value("Name of E") == "Platen"
+  }
+}
