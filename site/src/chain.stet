@@ -99,3 +99,12 @@ pub proof fn builds_reach_the_worst_case(parts: [Part]) {
 
   if parts.size > 0 { builds_reach_the_worst_case(parts[..parts.size - 1]) }
 }
+
+// The nominal gap is what a gauge would find if every part were made at exactly its size.
+pub proof fn perfect_parts_leave_the_nominal_gap(parts: [Part]) {
+  spec sizes = parts.map(part => Int(part.size))
+  claim is_build(parts, sizes) and measured_gap(parts, sizes) == nominal_gap(parts)
+  claim worst_case(parts).has(nominal_gap(parts))
+
+  if parts.size > 0 { perfect_parts_leave_the_nominal_gap(parts[..parts.size - 1]) }
+}

@@ -23,6 +23,7 @@ pub data Answer { nominal: Int, worst: Limits, likely: Limits, bell: Bell, verdi
 
 pub fn answer(parts: Chain, required: Required) -> Answer {
   claim never panics
+  claim result.nominal == nominal_gap(parts)
   claim result.worst == worst_case(parts) and result.likely == likely_range(parts)
   claim result.verdict == verdict(parts, required)
 

@@ -20,3 +20,8 @@ test "parts with no tolerance contribute nothing" {
 test "the widest bands that can be entered don't overflow" {
   expect ranked(List.filled(chain.most_parts, 2 * longest))[0] == "1. #0 1.9 1.9"
 }
+
+test "a share is rounded to the nearest tenth, and a half goes up" {
+  // 1 in 16 is 6.25%, and 1 in 226 is 0.44%.
+  expect ranked([1, 15]) == ["1. #1 93.8 99.6", "2. #0 6.3 0.4"]
+}
