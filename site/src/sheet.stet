@@ -30,6 +30,8 @@ pub data Sheet is Json {
   largest_gap: Text = "",
 }
 
+pub proof fn sheet_ids_are_distinct(sheet: Sheet) { claim sheet.rows.all_distinct(row => row.id) }
+
 pub const untitled = "Untitled stack-up"
 
 pub fn Sheet.name(self) -> Text {

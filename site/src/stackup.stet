@@ -1,22 +1,23 @@
 // A sheet whose every field has been read. It's all that the page needs to give an answer.
 import ./chain { Chain, Part, most_parts }
 import ./fit { Answer, Required }
-import ./ranking { Band, Contribution }
-import ./sheet { Id, Sheet }
+import ./ranking { Band, Contribution, is_share }
+import ./sheet { Id, Sheet, sheet_ids_are_distinct }
+import ./spread { squared_spread }
 
 pub data Dimension { key id: Id, title: Text, part: Part }
 
-pub data Stackup { dimensions: List<Dimension>, required: Required }
+pub type Stackup { pub readonly dimensions: List<Dimension>, pub readonly required: Required }
   where dimensions.size <= most_parts
+  // The solver and the ranking find a dimension by its id.
+  claim @dimensions.all_distinct(it => it.id)
 
 // There's no answer until every row can be read, since one that was skipped could hide a misfit.
 pub fn read(sheet: Sheet) -> Stackup? {
-  claim if result is some(stackup) {
-    stackup.dimensions.size == sheet.rows.size
-      and sheet.required() == stackup.required
-      and every i, row in sheet.rows { row.part() == stackup.dimensions[i].part }
-  }
+  claim (result is not none) == is_complete(sheet)
+  claim if result is some(stackup) { stackup.is_read_from(sheet) }
 
+  proof sheet_ids_are_distinct(sheet)
   if sheet.rows.is_empty() { return none }
   var dimensions = List<Dimension>()
   for row in sheet.rows {
@@ -26,16 +27,92 @@ pub fn read(sheet: Sheet) -> Stackup? {
   Stackup { dimensions, required: try sheet.required() }
 }
 
+pub spec fn is_complete(sheet: Sheet) -> Bool {
+  sheet.rows.size > 0
+    and sheet.required() is not none
+    and every row in sheet.rows { row.part() is not none }
+}
+
+pub spec fn Stackup.is_read_from(self, sheet: Sheet) -> Bool {
+  @dimensions.size == sheet.rows.size
+    and sheet.required() == @required
+    and every i, row in sheet.rows {
+      row.id == @dimensions[i].id
+        and row.title() == @dimensions[i].title
+        and row.part() == @dimensions[i].part
+    }
+}
+
 pub fn Stackup.parts(self) -> Chain { @dimensions.map(it => it.part) }
 
 pub fn Stackup.parts_except(self, id: Id) -> Chain {
+  claim every at, dimension in @dimensions {
+    if dimension.id == id { result == @parts().without(at) }
+  }
+
+  prove every at, dimension in @dimensions {
+    if dimension.id == id {
+      @dimensions.filter(it => it.id != id) == @dimensions.without(at)
+    }
+  } by {
+    an_id_names_one_dimension(@dimensions, at, id)
+  }
+
   @dimensions.filter(it => it.id != id).map(it => it.part)
 }
 
-pub fn Stackup.dimension(self, id: Int) -> Dimension? { @dimensions.first_where(it => it.id == id) }
+proof fn an_id_names_one_dimension(dimensions: [Dimension], at: Int, id: Id) {
+  require dimensions.all_distinct(it => it.id)
+    and 0 <= at < dimensions.size
+    and dimensions[at].id == id
+  claim dimensions.filter(it => it.id != id) == dimensions.without(at)
 
-pub fn Stackup.answer(self) -> Answer { fit.answer(@parts(), @required) }
+  spec before = dimensions[..at]
+  spec after = dimensions[at + 1..]
+  prove dimensions == before + [dimensions[at]] + after
+  prove every it in before { it.id != id }
+  prove every it in after { it.id != id }
+  prove before.filter(it => it.id != id) == before
+  prove after.filter(it => it.id != id) == after
+}
+
+pub fn Stackup.dimension(self, id: Int) -> Dimension? {
+  claim if result is some(found) { found.id == id and @dimensions.has(found) }
+  claim every dimension in @dimensions {
+    if dimension.id == id { result == dimension }
+  }
+
+  @dimensions.first_where(it => it.id == id)
+}
+
+pub fn Stackup.answer(self) -> Answer {
+  claim identical(result, fit.answer(@dimensions.map(it => it.part), @required))
+
+  fit.answer(@parts(), @required)
+}
 
 pub fn Stackup.ranking(self) -> List<Contribution> {
-  ranking.rank(@dimensions.map(it => Band { id: it.id, width: it.part.band() }))
+  claim is_permutation(
+    result.map(it => it.band),
+    @dimensions.map(it => Band { id: it.id, width: it.part.over + it.part.under }),
+  )
+  claim every line in result {
+    is_share(line.worst_share, line.band.width, chain.worst_case(@parts()).width())
+      and is_share(line.likely_share, line.band.width * line.band.width, squared_spread(@parts()))
+  }
+
+  bands = @dimensions.map(it => Band { id: it.id, width: it.part.band() })
+  proof bands_add_up(bands, @parts())
+  ranking.rank(bands)
+}
+
+proof fn bands_add_up(bands: [Band], parts: [Part]) {
+  require bands.size == parts.size and every i, part in parts { bands[i].width == part.band() }
+  claim bands.sum(it => it.width)
+    == parts.sum(part => part.most_effect()) - parts.sum(part => part.least_effect())
+  claim bands.sum(it => it.width * it.width) == parts.sum(part => part.band() * part.band())
+
+  if parts.size > 0 {
+    bands_add_up(bands[..parts.size - 1], parts[..parts.size - 1])
+  }
 }
