@@ -1,6 +1,6 @@
 // People type and read millimeters, and the rules work in microns. Nothing between is a float, and
 // an entry that isn't a whole number of microns is refused and never rounded.
-import ./chain { Length }
+import ./chain { Length, longest }
 import ./fit { Gap }
 
 type Millimeters = Decimal(3)
@@ -18,7 +18,11 @@ pub table Mistake | advice: Str {
 }
 
 // How a length is written in a field.
-pub fn entry(microns: Int) -> Text { Millimeters.units(microns).text() }
+pub fn entry(microns: Int) -> Text {
+  claim result == fixed_point_text(microns, 3)
+
+  Millimeters.units(microns).text()
+}
 
 // How a length is shown, with a real minus sign.
 pub fn mm(microns: Int) -> Text { entry(microns).replace("-", "−") }
@@ -48,4 +52,33 @@ fn respell(text: Str) -> Text { text.trim().replace("−", "-").replace(",", "."
 fn could_be_thousands(text: Str) -> Bool {
   (whole, some(rest)) = text.cut(',') else return false
   rest.size == 3 and whole.bytes.any(digit => digit is '1'..='9')
+}
+
+// Whatever the page writes in a field reads back as the same number.
+pub proof fn a_length_reads_back(length: Length) {
+  claim read_length(entry(length)) == length
+
+  an_entry_reads_back(length)
+}
+
+pub proof fn a_gap_reads_back(gap: Gap) {
+  claim read_gap(entry(gap)) == gap
+
+  an_entry_reads_back(gap)
+}
+
+proof fn an_entry_reads_back(microns: Int) {
+  require -longest <= microns <= longest
+
+  spec text = entry(microns)
+  claim respell(text) == text and read(text) == microns
+  claim text.size > 0 and (microns < 0 or text[0] is '0'..='9')
+
+  prove every c in text.bytes { c is '0'..='9' | '.' | '-' }
+  prove text.size > 0
+  prove text.trim() == text
+  prove not text.is_blank()
+  prove not could_be_thousands(text)
+  prove text.replace("−", "-") == text
+  prove text.replace(",", ".") == text
 }

@@ -32,3 +32,11 @@ test "what's written reads back the same" (length: Length, gap: Gap) {
   expect read_length(entry(length)) == length
   expect read_gap(entry(gap)) == gap and read_gap(mm(gap)) == gap
 }
+
+test "a length is read to the micron, however it's spelled" (length: Length) {
+  (whole, fraction) = (length / 1_000, (length % 1_000).zero_pad(3))
+  expect read_length("{whole}.{fraction}".without_trailing_zeros()) == length
+  expect read_length(" 0{whole},{fraction}0 ") == length
+  expect read_length("{length}e-3") == length
+  expect read_length("{whole}.{fraction}1") fails Mistake.too_fine
+}

@@ -93,6 +93,11 @@ pub fn Row.part(self) -> Part? {
 }
 
 pub fn Row.set_part(edit self, part: Part) {
+  claim @part() == part and @id == old @id and @name == old @name
+
+  proof millimeters.a_length_reads_back(part.size)
+  proof millimeters.a_length_reads_back(part.over)
+  proof millimeters.a_length_reads_back(part.under)
   @direction = part.direction
   (@size, @over, @under) = (entry(part.size), entry(part.over), entry(part.under))
 }
@@ -154,15 +159,47 @@ pub fn Sheet.change_row(edit self, id: Id, change: fn(edit Row)) {
 
 // The same sheet, with all three decimals in each number that can be read.
 pub fn Sheet.tidied(self) -> Sheet {
-  var tidy = copy self
-  for row in @rows {
-    for measure in Measure.all {
-      length = row.length(measure) else continue
-      tidy.change_row(row.id, it => it.enter(measure, entry(length)))
-    }
+  claim result.title == @title and result.rows.size == @rows.size
+  claim every i, row in @rows { result.rows[i].is_tidied_from(row) }
+  claim every end: End { result.gap(end) == @gap(end) }
+  claim every end: End {
+    is_respelled(result.gap_entry(end), @gap_entry(end), @gap(end))
   }
 
-  for end in End.all { tidy.enter_gap(end, entry(@gap(end) else continue)) }
+  var tidy = Sheet { ..self, rows: @rows.map(row => row.tidied()) }
+  for end in End.all {
+    gap = @gap(end) else continue
+    proof millimeters.a_gap_reads_back(gap)
+    tidy.enter_gap(end, entry(gap))
+  }
 
   tidy
+}
+
+fn Row.tidied(self) -> Row {
+  claim result.is_tidied_from(self)
+
+  var tidy = copy self
+  for measure in Measure.all {
+    length = @length(measure) else continue
+    proof millimeters.a_length_reads_back(length)
+    tidy.enter(measure, entry(length))
+  }
+
+  tidy
+}
+
+pub spec fn Row.is_tidied_from(self, typed: Row) -> Bool {
+  @id == typed.id
+    and @name == typed.name
+    and @direction == typed.direction
+    and every measure: Measure {
+      @length(measure) == typed.length(measure)
+        and is_respelled(@entry(measure), typed.entry(measure), typed.length(measure))
+    }
+}
+
+// A number is written out in full, and a mistake is left as it was typed.
+pub spec fn is_respelled(text: Str, typed: Str, number: Int?) -> Bool {
+  if number is some(microns) { text == entry(microns) } else { text == typed }
 }

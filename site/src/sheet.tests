@@ -34,3 +34,14 @@ test "a sheet that has a letter twice can't be loaded" {
   expect json.try_decode<Sheet>(`{"rows": [{"id": 1}, {"id": 2}]}`) is not none
   expect json.try_decode<Sheet>(`{"rows": [{"id": 1}, {"id": 1}]}`) is none
 }
+
+test "tidying spells out each number, and leaves each mistake and name as it was typed" {
+  first = Row { id: 4, name: " 1.5 ", direction: :opens, size: " 12,5", over: "1e-2", under: "+.1" }
+  second = Row { id: 1, size: "1,250", over: "0.0005", under: "" }
+  sheet = Sheet { title: "2", rows: [first, second], smallest_gap: "−,5", largest_gap: "5001" }
+  expect sheet.tidied() == Sheet {
+    ..sheet,
+    rows: [Row { ..first, size: "12.500", over: "0.010" }, second],
+    smallest_gap: "-0.500",
+  }
+}
