@@ -121,6 +121,6 @@ pub fn stop_solving() { @solving = none }
 
 // Takes one of the solver's proposals.
 pub fn accept(id: Id, part: Part) {
-  change(it => it.change_row(id, row => row.set_part(part)))
+  change(it => it = it.with_part(id, part))
   stop_solving()
 }

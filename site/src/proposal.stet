@@ -4,6 +4,7 @@ import ./chain { Part, worst_case }
 import ./fit { Answer }
 import ./millimeters { mm }
 import ./solver { widest, widest_equal }
+import ./solver_proofs
 import ./stackup { Dimension, Stackup }
 import ./wording { microns }
 
@@ -13,10 +14,21 @@ pub data Proposal { part: Part, answer: Answer, equal: Part? }
 pub type Outcome = proposed(Proposal) | refused(reason: Text)
 
 pub fn solve(stackup: Stackup, dimension: Dimension, basis: Basis) -> Outcome {
+  require stackup.dimensions.has(dimension)
+  claim if result is :proposed(found) { basis.accepts(found.answer.verdict) }
+
   others = stackup.parts_except(dimension.id)
   required = stackup.required
   match widest(others, dimension.part, required, basis) {
     :found(part) => {
+      proof solver_proofs.the_widest_fits(
+        others,
+        dimension.part,
+        part,
+        others + [part],
+        required,
+        basis,
+      )
       equal = widest_equal(others, dimension.part, required, basis)
       :proposed(Proposal {
         part,

@@ -22,9 +22,7 @@ test "a proposal that's written into the sheet gives the answer that was shown" 
   before = stackup.read(sheet) else panic("the sheet is complete")
   for dimension in before.dimensions {
     :proposed(found) = solve(before, dimension, basis) else continue
-    var changed = copy sheet
-    changed.change_row(dimension.id, row => row.set_part(found.part))
-    expect stackup.read(changed)?.answer() == found.answer
+    expect stackup.read(sheet.with_part(dimension.id, found.part))?.answer() == found.answer
     expect basis.accepts(found.answer.verdict)
   }
 }

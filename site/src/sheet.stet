@@ -154,7 +154,26 @@ pub fn Sheet.remove_row(edit self, id: Id) {
 }
 
 pub fn Sheet.change_row(edit self, id: Id, change: fn(edit Row)) {
+  // allow(slow-guard): there are at most 52 rows.
   if edit @rows.first_where(row => row.id == id) is some(row) { change(edit row) }
+}
+
+// The same sheet, with this part written in the row that has this id.
+pub fn Sheet.with_part(self, id: Id, part: Part) -> Sheet {
+  claim identical(result, Sheet { ..self, rows: result.rows }) and result.rows.size == @rows.size
+  claim every i, row in @rows {
+    changed = result.rows[i]
+    if row.id != id {
+      changed == row
+    } else {
+      changed.part() == part and changed.id == id and changed.name == row.name
+    }
+  }
+
+  proof sheet_ids_are_distinct(self)
+  var changed = copy self
+  changed.change_row(id, row => row.set_part(part))
+  changed
 }
 
 // The same sheet, with all three decimals in each number that can be read.

@@ -1,0 +1,90 @@
+// What the solver's dialog promises. Each promise is judged by writing a part into the sheet, as
+// the dialog's buttons do, and reading the sheet again.
+import ./budget { Basis, is_joined }
+import ./chain { Chain, Part }
+import ./fit
+import ./proposal { Proposal, solve }
+import ./sheet { Sheet }
+import ./solver_proofs
+import ./stackup { Dimension, Stackup, read }
+
+// The badge, the chart and the estimate of misfits are all drawn from `found.answer`.
+pub proof fn a_proposal_gives_the_answer_shown(
+  sheet: Sheet,
+  before: Stackup,
+  dimension: Dimension,
+  basis: Basis,
+  found: Proposal,
+) {
+  require read(sheet) == before and before.dimensions.has(dimension)
+  require identical(solve(before, dimension, basis), :proposed(found))
+  claim read(sheet.with_part(dimension.id, found.part)) is some(after)
+    and identical(after.answer(), found.answer)
+  claim basis.accepts(found.answer.verdict)
+  claim found.part.over >= 0
+    and found.part.under >= 0
+    and found.part.direction == dimension.part.direction
+
+  only_the_chosen_part_changes(sheet, before, dimension, found.part)
+  after = read(sheet.with_part(dimension.id, found.part)) else return
+  spec others = before.parts_except(dimension.id)
+  fit.order_never_changes_the_answer(after.parts(), others + [found.part], before.required)
+  solver_proofs.the_widest_fits(
+    others,
+    dimension.part,
+    found.part,
+    after.parts(),
+    before.required,
+    basis,
+  )
+}
+
+// If any part in that row would fit, there's a proposal, and its limits take in that part's. So the
+// dialog never says that no tolerance would do, or that the size has to change, unless it's so.
+pub proof fn no_wider_part_would_fit(
+  sheet: Sheet,
+  before: Stackup,
+  dimension: Dimension,
+  basis: Basis,
+  rival: Part,
+  after: Stackup,
+) {
+  require read(sheet) == before and before.dimensions.has(dimension)
+  require rival.direction == dimension.part.direction
+  require read(sheet.with_part(dimension.id, rival)) == after
+    and basis.accepts(after.answer().verdict)
+  claim solve(before, dimension, basis) is :proposed(found)
+    and found.part.size - found.part.under <= rival.size - rival.under
+    and rival.size + rival.over <= found.part.size + found.part.over
+    and (if rival.size == dimension.part.size { found.part.size == rival.size })
+
+  only_the_chosen_part_changes(sheet, before, dimension, rival)
+  spec others = before.parts_except(dimension.id)
+  solver_proofs.nothing_wider_fits(
+    others,
+    dimension.part,
+    rival,
+    after.parts(),
+    before.required,
+    basis,
+  )
+}
+
+// The solver works on just the parts that stay as they are.
+proof fn only_the_chosen_part_changes(
+  sheet: Sheet,
+  before: Stackup,
+  dimension: Dimension,
+  part: Part,
+) {
+  require read(sheet) == before and before.dimensions.has(dimension)
+  claim read(sheet.with_part(dimension.id, part)) is some(after)
+    and after.required == before.required
+    and is_joined(before.parts_except(dimension.id), part, after.parts())
+
+  at = before.dimensions.find(dimension) else return
+  prove stackup.is_complete(sheet.with_part(dimension.id, part))
+  after = read(sheet.with_part(dimension.id, part)) else return
+  prove after.parts() == before.parts().with_item_at(at, part)
+  prove before.parts_except(dimension.id) == before.parts().without(at)
+}
