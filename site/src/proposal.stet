@@ -15,6 +15,7 @@ pub type Outcome = proposed(Proposal) | refused(reason: Text)
 
 pub fn solve(stackup: Stackup, dimension: Dimension, basis: Basis) -> Outcome {
   require stackup.dimensions.has(dimension)
+  claim never panics
   claim if result is :proposed(found) { basis.accepts(found.answer.verdict) }
 
   others = stackup.parts_except(dimension.id)

@@ -24,5 +24,8 @@ test "a proposal that's written into the sheet gives the answer that was shown" 
     :proposed(found) = solve(before, dimension, basis) else continue
     expect stackup.read(sheet.with_part(dimension.id, found.part))?.answer() == found.answer
     expect basis.accepts(found.answer.verdict)
+    equal = found.equal else continue
+    after = stackup.read(sheet.with_part(dimension.id, equal))
+    expect after?.answer().verdict == found.answer.verdict and equal != found.part
   }
 }

@@ -70,6 +70,69 @@ pub proof fn no_wider_part_would_fit(
   )
 }
 
+// The "Or ±" offer stands under the proposal's badge, so it has to earn the same one.
+pub proof fn the_equal_offer_earns_the_badge(
+  sheet: Sheet,
+  before: Stackup,
+  dimension: Dimension,
+  basis: Basis,
+  found: Proposal,
+  equal: Part,
+) {
+  require read(sheet) == before and before.dimensions.has(dimension)
+  require identical(solve(before, dimension, basis), :proposed(found)) and found.equal == equal
+  claim equal.over > 0 and equal == Part { ..dimension.part, over: equal.over, under: equal.over }
+  claim read(sheet.with_part(dimension.id, equal)) is some(after)
+    and after.answer().verdict == found.answer.verdict
+
+  only_the_chosen_part_changes(sheet, before, dimension, equal)
+  after = read(sheet.with_part(dimension.id, equal)) else return
+  spec others = before.parts_except(dimension.id)
+  solver_proofs.both_offers_get_one_verdict(
+    others,
+    dimension.part,
+    found.part,
+    equal,
+    others + [found.part],
+    after.parts(),
+    before.required,
+    basis,
+  )
+}
+
+// If any ± tolerance would fit at the present size, then one that's at least as wide is offered.
+pub proof fn no_wider_equal_would_fit(
+  sheet: Sheet,
+  before: Stackup,
+  dimension: Dimension,
+  basis: Basis,
+  rival: Part,
+  after: Stackup,
+) {
+  require read(sheet) == before and before.dimensions.has(dimension)
+  require rival.over > 0 and rival == Part { ..dimension.part, over: rival.over, under: rival.over }
+  require read(sheet.with_part(dimension.id, rival)) == after
+    and basis.accepts(after.answer().verdict)
+  claim solve(before, dimension, basis) is :proposed(found)
+    and is_as_wide_and_equal(found.equal else found.part, rival)
+
+  only_the_chosen_part_changes(sheet, before, dimension, rival)
+  no_wider_part_would_fit(sheet, before, dimension, basis, rival, after)
+  spec others = before.parts_except(dimension.id)
+  solver_proofs.no_wider_equal_fits(
+    others,
+    dimension.part,
+    rival,
+    after.parts(),
+    before.required,
+    basis,
+  )
+}
+
+spec fn is_as_wide_and_equal(offer: Part, rival: Part) -> Bool {
+  offer.size == rival.size and offer.over == offer.under and offer.over >= rival.over
+}
+
 // The solver works on just the parts that stay as they are.
 proof fn only_the_chosen_part_changes(
   sheet: Sheet,

@@ -1,9 +1,12 @@
 // What the solver promises. Each promise is judged by the page's own verdict on `whole`, which is
 // the other parts with the proposal, or a rival to it, in any order.
-import ./budget { Basis, budget_agrees_with_verdict, budget_for, centering_never_hurts, is_joined }
+import ./budget {
+  Basis, Budget, budget_agrees_with_verdict, budget_for, centering_never_hurts, is_joined,
+}
 import ./chain { Chain, Part }
 import ./fit { Required, verdict }
 import ./solver { widest, widest_equal }
+import ./spread
 
 pub proof fn the_widest_fits(
   others: Chain,
@@ -77,6 +80,63 @@ pub proof fn no_wider_equal_fits(
   claim widest_equal(others, part, required, basis) is some(best) and rival.over <= best.over
 
   budget_agrees_with_verdict(others, rival, whole, required)
+}
+
+// Even where only a statistical fit was asked for, one offer is guaranteed only if the other is.
+pub proof fn both_offers_get_one_verdict(
+  others: Chain,
+  part: Part,
+  best: Part,
+  equal: Part,
+  with_best: Chain,
+  with_equal: Chain,
+  required: Required,
+  basis: Basis,
+) {
+  require is_joined(others, best, with_best) and is_joined(others, equal, with_equal)
+  require widest(others, part, required, basis) == :found(best)
+  require widest_equal(others, part, required, basis) == equal and equal.over > 0
+  claim verdict(with_equal, required) == verdict(with_best, required)
+
+  the_widest_fits(others, part, best, with_best, required, basis)
+  the_widest_equal_fits(others, part, equal, with_equal, required, basis)
+  if basis == :worst_case { return }
+
+  // The equal offer lies inside the other's limits, so it's guaranteed if that is.
+  nothing_wider_fits(others, part, equal, with_equal, required, basis)
+  budget_agrees_with_verdict(others, best, with_best, required)
+  budget_agrees_with_verdict(others, equal, with_equal, required)
+  spec budget = budget_for(others, required)
+  if not budget.allows_part(equal, :worst_case) { return }
+
+  // The other way about, the rest of the chain must vary so little that statistics gain nothing.
+  spread.squares_are_within_the_width(others)
+  prove not budget.allows(2 * part.nominal_effect(), equal.band() + 2, :statistical)
+  gains_nothing_only_if_tiny(budget, 2 * part.nominal_effect(), equal.band())
+  spread.only_perfect_parts_have_no_spread(others)
+  prove (budget.room + budget.twice_ideal - budget.used) % 2 == 0
+  a_tiny_spread_gains_nothing(budget, best)
+}
+
+proof fn gains_nothing_only_if_tiny(budget: Budget, twice_middle: Int, band: Int) {
+  require band >= 2 and budget.used_squared <= budget.used * budget.used
+  require budget.allows(twice_middle, band, :worst_case)
+  require not budget.allows(twice_middle, band + 2, :statistical)
+  claim budget.used <= 2
+}
+
+// This holds because both of a part's limits are whole microns.
+proof fn a_tiny_spread_gains_nothing(budget: Budget, part: Part) {
+  require budget.used <= 2 and (budget.used == 0 or budget.used_squared > 0)
+  require (budget.room + budget.twice_ideal - budget.used) % 2 == 0
+  require budget.allows_part(part, :statistical)
+  claim budget.allows_part(part, :worst_case)
+
+  spec twice_middle = part.least_effect() + part.most_effect()
+  spec room =
+    budget.room - max(twice_middle - budget.twice_ideal, budget.twice_ideal - twice_middle)
+  prove part.band() <= room and (budget.used == 0 or part.band() < room)
+  prove (room - budget.used - part.band()).floor_mod(2) == 0
 }
 
 pub proof fn order_never_changes_a_proposal(

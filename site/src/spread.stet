@@ -41,13 +41,19 @@ pub proof fn likely_is_within_worst(parts: [Part]) {
   rounding_decides_nothing(parts, worst_case(parts))
 }
 
-proof fn squares_are_within_the_width(parts: [Part]) {
+pub proof fn squares_are_within_the_width(parts: [Part]) {
   spec width = parts.sum(part => part.most_effect()) - parts.sum(part => part.least_effect())
   claim width >= 0 and parts.sum(part => part.band() * part.band()) <= width * width
 
   last = parts.last() else return
   squares_are_within_the_width(parts[..parts.size - 1])
   square_of_a_sum(width - last.band(), last.band(), width)
+}
+
+pub proof fn only_perfect_parts_have_no_spread(parts: [Part]) {
+  claim if squared_spread(parts) == 0 { worst_case(parts).width() == 0 }
+
+  if parts.size > 0 { only_perfect_parts_have_no_spread(parts[..parts.size - 1]) }
 }
 
 proof fn square_of_a_sum(a: Int, b: Int, sum: Int) {

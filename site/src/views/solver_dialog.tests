@@ -48,6 +48,18 @@ test "an equal tolerance can be taken instead" {
   expect headline(tab) == "Likely to fit, but not guaranteed"
 }
 
+test "an equal tolerance under the guaranteed badge is guaranteed, and a micron more isn't" {
+  // Without the load cell's tolerance the gap is 60 to 200, which leaves 20 microns below.
+  tab = open_tab("/")
+  tab.type("Smallest gap", "0.04")
+  tab.click("Solve Load cell")
+  expect tab.texts(css(".worst_case button")) == ["Use 14.000 +0.020 −0.050", "Or 14.000 ±0.020"]
+  tab.click("Or 14.000 ±0.020")
+  expect headline(tab) == "Guaranteed to fit" and tab.is_visible("0.040 to 0.220")
+  tab.type("Over of Load cell", "0.021")
+  expect headline(tab) == "Likely to fit, but not guaranteed"
+}
+
 test "a new size is proposed in place of a negative tolerance" {
   tab = open_tab("/")
   tab.click("Solve Ground shim")
