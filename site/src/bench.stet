@@ -4,7 +4,7 @@ import extra/sortable { Move }
 import extra/undo { History }
 import ./chain { Part }
 import ./examples
-import ./sheet { End, Id, Measure, Row, Sheet }
+import ./sheet { End, Id, Measure, Sheet }
 import ./shelf { Shelf }
 import ./stackup
 
@@ -109,11 +109,7 @@ pub fn add_row() -> Id? {
 
 pub fn remove_row(id: Id) { change(it => it.remove_row(id)) }
 
-pub fn move_row(move: Move<Id>) {
-  var rows: List<Row> = @current.rows
-  move.apply(edit rows, row => row.id)
-  change(it => it.rows = rows)
-}
+pub fn move_row(move: Move<Id>) { change(it => it = it.moved(move)) }
 
 pub fn solve_for(id: Id) { @solving = id }
 

@@ -1,6 +1,7 @@
 // A stack-up as it was typed. Its fields are text, so that a half-typed one is kept and saved, and
 // an answer is always worked out from just what the fields show.
 import json { Json }
+import extra/sortable/moves { Move }
 import ./chain { Direction, Length, Part, most_parts }
 import ./fit { Gap, Required }
 import ./millimeters { Mistake, entry, read_gap, read_length }
@@ -151,6 +152,19 @@ pub fn Sheet.add_row(edit self) -> Id? {
 pub fn Sheet.remove_row(edit self, id: Id) {
   // allow(slow-guard): there are at most 52 rows.
   @rows.retain(row => row.id != id)
+}
+
+// The same sheet, after a row has been dragged to another place.
+pub fn Sheet.moved(self, move: Move<Id>) -> Sheet {
+  claim result.is_reordered_from(self)
+
+  var rows: List<Row> = copy @rows
+  move.apply(edit rows, row => row.id)
+  Sheet { ..self, rows }
+}
+
+pub spec fn Sheet.is_reordered_from(self, before: Sheet) -> Bool {
+  is_permutation(@rows, before.rows) and identical(self, Sheet { ..before, rows: @rows })
 }
 
 pub fn Sheet.change_row(edit self, id: Id, change: fn(edit Row)) {

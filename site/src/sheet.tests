@@ -1,3 +1,4 @@
+import extra/sortable/moves { Place }
 import ./examples
 
 test "a new row takes the first free letter, and goes at the end" {
@@ -43,5 +44,20 @@ test "tidying spells out each number, and leaves each mistake and name as it was
     ..sheet,
     rows: [Row { ..first, size: "12.500", over: "0.010" }, second],
     smallest_gap: "-0.500",
+  }
+}
+
+type Position = Int where 0 <= it < 6
+
+test "a moved row lands where it's dropped, and the rest keep their order" (
+  drags: List<(Position, Position)>,
+) {
+  var sheet = examples.fixture
+  var model: List<Row> = copy sheet.rows
+  for (from, to) in drags {
+    move = moves.plan([sheet.rows.map(row => row.id)], model[from].id, Place { list: 0, index: to })
+    sheet = sheet.moved(move else panic("the row is there"))
+    model.insert(to, model.remove(from))
+    expect sheet == Sheet { ..examples.fixture, rows: model }
   }
 }

@@ -1,9 +1,90 @@
 // What a change to the sheet does to the answer. These start from the fields as they're typed.
-import ./sheet { Sheet }
-import ./stackup { read }
+import ./budget { Basis }
+import ./chain { Part }
+import ./fit
+import ./proposal { solve }
+import ./ranking
+import ./sheet { Row, Sheet }
+import ./solver_proofs
+import ./stackup { Dimension, Stackup, read }
 
 // Leaving a field rewrites every number. That never changes the stack-up that they're read as, from
 // which every figure comes, and it neither makes an answer appear nor takes one away.
 pub proof fn tidying_never_changes_the_answer(sheet: Sheet) {
   claim read(sheet.tidied()) == read(sheet)
+}
+
+// `Sheet.moved` claims that it only reorders a sheet, so the next three cover any run of moves.
+pub proof fn order_never_decides_whether_there_is_an_answer(moved: Sheet, sheet: Sheet) {
+  require moved.is_reordered_from(sheet)
+  claim (read(moved) is none) == (read(sheet) is none)
+
+  permutation_all(moved.rows, sheet.rows, row => row.part() is not none)
+  permutation_all(sheet.rows, moved.rows, row => row.part() is not none)
+  prove stackup.is_complete(moved) == stackup.is_complete(sheet)
+}
+
+pub proof fn order_never_changes_the_figures(
+  moved: Sheet,
+  sheet: Sheet,
+  after: Stackup,
+  before: Stackup,
+) {
+  require moved.is_reordered_from(sheet) and read(moved) == after and read(sheet) == before
+  claim identical(after.answer(), before.answer())
+  claim identical(after.ranking(), before.ranking())
+
+  the_dimensions_are_only_reordered(moved, sheet, after, before)
+  fit.order_never_changes_the_answer(after.parts(), before.parts(), before.required)
+  ranking.order_never_changes_the_ranking(after.bands(), before.bands())
+}
+
+pub proof fn order_never_changes_the_dialog(
+  moved: Sheet,
+  sheet: Sheet,
+  after: Stackup,
+  before: Stackup,
+  dimension: Dimension,
+  basis: Basis,
+) {
+  require moved.is_reordered_from(sheet) and read(moved) == after and read(sheet) == before
+  require before.dimensions.has(dimension)
+  claim after.dimension(dimension.id) == dimension
+  claim identical(solve(after, dimension, basis), solve(before, dimension, basis))
+
+  the_dimensions_are_only_reordered(moved, sheet, after, before)
+  spec others = before.parts_except(dimension.id)
+  spec reordered = after.parts_except(dimension.id)
+  prove is_permutation(others, reordered)
+  solver_proofs.order_never_changes_a_proposal(
+    others, reordered, dimension.part, before.required, basis,
+  )
+  if solve(before, dimension, basis) is :proposed(found) {
+    fit.order_never_changes_the_answer(
+      others + [found.part],
+      reordered + [found.part],
+      before.required,
+    )
+  }
+}
+
+proof fn the_dimensions_are_only_reordered(
+  moved: Sheet,
+  sheet: Sheet,
+  after: Stackup,
+  before: Stackup,
+) {
+  require moved.is_reordered_from(sheet) and read(moved) == after and read(sheet) == before
+  claim is_permutation(after.dimensions, before.dimensions) and after.required == before.required
+
+  prove after.dimensions == moved.rows.map(dimension_of)
+  prove before.dimensions == sheet.rows.map(dimension_of)
+
+  permutation_map(moved.rows, sheet.rows, dimension_of)
+}
+
+// This is only used on rows that can be read.
+spec fn dimension_of(row: Row) -> Dimension {
+  part = row.part() else Part { direction: :opens, size: 0, over: 0, under: 0 }
+  Dimension { id: row.id, title: row.title(), part }
 }

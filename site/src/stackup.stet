@@ -101,9 +101,12 @@ pub fn Stackup.ranking(self) -> List<Contribution> {
       and is_share(line.likely_share, line.band.width * line.band.width, squared_spread(@parts()))
   }
 
-  bands = @dimensions.map(it => Band { id: it.id, width: it.part.band() })
-  proof bands_add_up(bands, @parts())
-  ranking.rank(bands)
+  proof bands_add_up(@bands(), @parts())
+  ranking.rank(@bands())
+}
+
+pub fn Stackup.bands(self) -> List<Band> {
+  @dimensions.map(it => Band { id: it.id, width: it.part.band() })
 }
 
 proof fn bands_add_up(bands: [Band], parts: [Part]) {

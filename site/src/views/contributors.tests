@@ -1,4 +1,5 @@
 import test_tabs { BrowserTab, css, open_tab }
+import ../examples
 
 with test_tabs
 
@@ -33,6 +34,33 @@ test "moving a row past the one that it ties with changes the drawing, and no an
   for key in ["space", "up", "up", "up", "up", "space"] { tab.press(key) }
   expect tab.texts(css(".lane .tag")) == ["E", "A", "B", "C", "D", "F"]
   expect tab.texts(answers) == before
+}
+
+test "turning the chain end for end, a move at a time, changes no answer or proposal" {
+  set_time_limit(120s)
+  tab = open_tab("/")
+  answers = css(".result, .ranking")
+  (before, proposals) = (tab.texts(answers), dialog_for(tab, "Load cell"))
+  for index, row in examples.fixture.rows[..5] {
+    tab.focus("Move {row.name}")
+    for key in ["space"] + List.filled(5 - index, "down") + ["space"] { tab.press(key) }
+    expect tab.texts(answers) == before and dialog_for(tab, "Load cell") == proposals
+  }
+
+  expect tab.texts(css(".lane .tag")) == ["F", "E", "D", "C", "B", "A"]
+  tab.click("Solve Load cell")
+  tab.click("Use 14.000 +0.000 −0.050")
+  expect tab.value("Under of Load cell") == "0.050"
+    and tab.value("Under of Implant holder") == "0.020"
+  expect tab.is_visible("Guaranteed to fit")
+}
+
+fn dialog_for(tab: BrowserTab, name: Str) -> List<Text> {
+  tab.click("Solve {name}")
+  shown = tab.texts(css(".solver .now, .option"))
+  expect shown.size == 3
+  tab.click("Close")
+  shown
 }
 
 test "a move that's canceled leaves the rows where they were" {
