@@ -100,6 +100,29 @@ pub proof fn builds_reach_the_worst_case(parts: [Part]) {
   if parts.size > 0 { builds_reach_the_worst_case(parts[..parts.size - 1]) }
 }
 
+// A build that leaves this gap. The last part takes up as much of it as the others can't.
+pub spec fn build_with_gap(parts: [Part], gap: Int) -> [Int] {
+  last = parts.last() else return []
+  rest = parts[..parts.size - 1]
+  effect = max(last.least_effect(), gap - rest.sum(part => part.most_effect()))
+  build_with_gap(rest, gap - effect) + [if last.direction == :opens { effect } else { -effect }]
+}
+
+// The worst case has no holes, so a required gap that overlaps it can be met.
+pub proof fn builds_reach_every_gap_between(parts: [Part], gap: Int) {
+  require parts.sum(part => part.least_effect()) <= gap <= parts.sum(part => part.most_effect())
+
+  spec sizes = build_with_gap(parts, gap)
+  claim is_build(parts, sizes) and measured_gap(parts, sizes) == gap
+
+  last = parts.last() else return
+  rest = parts[..parts.size - 1]
+  effect = max(last.least_effect(), gap - rest.sum(part => part.most_effect()))
+  prove rest.sum(part => part.least_effect()) <= rest.sum(part => part.most_effect())
+  builds_reach_every_gap_between(rest, gap - effect)
+  prove sizes[..parts.size - 1] == build_with_gap(rest, gap - effect)
+}
+
 // The nominal gap is what a gauge would find if every part were made at exactly its size.
 pub proof fn perfect_parts_leave_the_nominal_gap(parts: [Part]) {
   spec sizes = parts.map(part => Int(part.size))

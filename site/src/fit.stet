@@ -1,5 +1,7 @@
 // Whether a chain leaves the gap that's required, and how sure that is.
-import ./chain { Chain, Limits, Part, is_build, measured_gap, nominal_gap, worst_case }
+import ./chain {
+  Chain, Limits, Part, build_with_gap, is_build, measured_gap, nominal_gap, worst_case,
+}
 import ./spread { Bell, likely_range, spread_is_within }
 
 pub const widest_gap = 5_000_000
@@ -39,6 +41,8 @@ pub fn answer(parts: Chain, required: Required) -> Answer {
 pub fn verdict(parts: [Part], required: Required) -> Verdict {
   claim (result == :guaranteed) == worst_case(parts).is_within(required.limits())
   claim (result is :guaranteed | :likely) == spread_is_within(parts, required.limits())
+  claim (result == :impossible)
+    == (worst_case(parts).high < required.low or worst_case(parts).low > required.high)
 
   proof spread.likely_is_within_worst(parts)
   proof spread.rounding_decides_nothing(parts, required.limits())
@@ -53,12 +57,36 @@ pub fn verdict(parts: [Part], required: Required) -> Verdict {
 pub proof fn the_headline_is_true_of_every_build(parts: Chain, sizes: [Int], required: Required) {
   require is_build(parts, sizes)
 
-  spec headline = answer(parts, required).verdict.headline
+  spec given = answer(parts, required).verdict
   spec fits = required.low <= measured_gap(parts, sizes) <= required.high
-  claim if headline == "Guaranteed to fit" { fits }
-  claim if headline == "Can't fit" { not fits }
+  claim if given == :guaranteed or given.headline == "Guaranteed to fit" { fits }
+  claim if given == :impossible or given.headline == "Can't fit" { not fits }
 
   chain.no_build_escapes_the_worst_case(parts, sizes)
+}
+
+// These go both ways, so rewording a headline breaks them, and can't leave a claim about nothing.
+pub proof fn each_headline_belongs_to_its_verdict(given: Verdict) {
+  claim (given.headline == "Guaranteed to fit") == (given == :guaranteed)
+  claim (given.headline == "Can't fit") == (given == :impossible)
+  claim given.headline.ends_with("not guaranteed") == (given == :likely)
+}
+
+// Nor is the page ever vaguer than it need be. Between those two verdicts, some builds fit and some
+// don't.
+pub proof fn any_other_verdict_could_go_either_way(parts: Chain, required: Required) {
+  require answer(parts, required).verdict is :likely | :unreliable
+
+  spec worst = worst_case(parts)
+  spec fitting = build_with_gap(parts, max(worst.low, required.low))
+  spec misfit = build_with_gap(parts, if worst.low < required.low { worst.low } else { worst.high })
+  claim is_build(parts, fitting) and required.low <= measured_gap(parts, fitting) <= required.high
+  claim is_build(parts, misfit)
+    and not (required.low <= measured_gap(parts, misfit) <= required.high)
+
+  chain.builds_reach_every_gap_between(parts, max(worst.low, required.low))
+  chain.builds_reach_every_gap_between(parts, worst.low)
+  chain.builds_reach_every_gap_between(parts, worst.high)
 }
 
 pub proof fn order_never_changes_the_answer(parts: Chain, reordered: Chain, required: Required) {

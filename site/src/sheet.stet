@@ -72,6 +72,8 @@ pub fn Row.enter(edit self, measure: Measure, text: Str) {
 }
 
 pub fn Row.mistake(self, measure: Measure) -> Mistake? {
+  claim (result is none) == (@length(measure) is not none)
+
   _ = read_length(@entry(measure)) catch mistake {
     return if mistake == :signed and measure == :size { :signed_size } else { mistake }
   }

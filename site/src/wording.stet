@@ -3,6 +3,7 @@ import ./chain { Limits }
 import ./fit { Answer, Required }
 import ./millimeters { mm }
 import ./sheet { End, Measure, Sheet }
+import ./stackup
 
 pub const no_answer = "No answer yet"
 
@@ -11,6 +12,12 @@ pub fn range(limits: Limits) -> Text { "{mm(limits.low)} to {mm(limits.high)}" }
 pub fn microns(count: Int) -> Text { "{count.with_commas()} µm" }
 
 pub fn explanation(answer: Answer, required: Required) -> Text {
+  claim result.ends_with("so every assembly fits.") == (answer.verdict == :guaranteed) by {
+    prove if result.ends_with("so every assembly fits.") { result[result.size - 3] == 't' }
+  }
+
+  claim result.starts_with("The likely spread fits, but") == (answer.verdict == :likely)
+
   limits = required.limits()
   match answer.verdict {
     :guaranteed => "Any parts made within tolerance leave a gap of {range(answer.worst)} mm, so every assembly fits."
@@ -23,6 +30,8 @@ pub fn explanation(answer: Answer, required: Required) -> Text {
 
 // How a range lies against the required limits.
 pub fn margin(gap: Limits, limits: Limits) -> Text {
+  claim result.ends_with("to spare") == (limits.low <= gap.low and gap.high <= limits.high)
+
   if not gap.is_within(limits) { return miss(gap, limits) }
   "{microns(min(gap.low - limits.low, limits.high - gap.high))} to spare"
 }
@@ -37,6 +46,7 @@ fn miss(gap: Limits, limits: Limits) -> Text {
 // How many assemblies are expected not to fit. Only the worst case can say "None" or "All".
 pub fn misfits(answer: Answer, required: Required) -> Text {
   claim (result == "None") == (answer.verdict == :guaranteed)
+  claim (result == "All") == (answer.verdict == :impossible)
 
   match answer.verdict {
     :guaranteed => "None"
@@ -59,16 +69,23 @@ fn two_figures(number: F64) -> Int {
 
 // The first thing to do to a sheet that has no answer yet.
 pub fn next_step(sheet: Sheet) -> Text {
+  claim result.is_empty() == stackup.is_complete(sheet)
+
   if sheet.rows.is_empty() {
     return "Add the dimensions that lead from one side of the gap to the other."
   }
 
-  for row in sheet.rows {
+  for at, row in sheet.rows {
+    invariant every earlier in sheet.rows[..at] { earlier.part() is not none }
+
     for measure in Measure.all {
       if row.mistake(measure) is some(mistake) {
+        prove row.part() is none
         return "{measure.label} of {row.title()}: {mistake.advice}"
       }
     }
+
+    prove row.part() is not none
   }
 
   for end in End.all {
