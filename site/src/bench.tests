@@ -1,0 +1,132 @@
+// Runs generated edits on the page and on a plain list of numbers, and compares what they say. The
+// model uses none of the page's rules, and finds the worst case by trying every extreme build.
+import random
+import test_tabs { BrowserTab, css, open_tab }
+
+with test_tabs
+
+type Step = over | under | require_gap | flip | remove | take_offer | undo_a_removal | reload
+
+data Piece { name: Text, sign: Int, size: Int, over: Int, under: Int }
+data Model { pieces: List<Piece>, low: Int, high: Int }
+
+const fixture = Model {
+  low: 60,
+  high: 250,
+  pieces: [
+    Piece { name: "Fixture pocket", sign: 1, size: 48_000, over: 50, under: 10 },
+    Piece { name: "Base plate", sign: -1, size: 10_000, over: 15, under: 15 },
+    Piece { name: "Load cell", sign: -1, size: 14_000, over: 10, under: 30 },
+    Piece { name: "Implant holder", sign: -1, size: 12_000, over: 0, under: 20 },
+    Piece { name: "Platen", sign: -1, size: 8_000, over: 10, under: 10 },
+    Piece { name: "Ground shim", sign: -1, size: 3_900, over: 5, under: 5 },
+  ],
+}
+
+fn written(microns: Int) -> Text {
+  "{if microns < 0 { "−" } else { "" }}{microns.abs() / 1_000}.{(microns.abs() % 1_000).zero_pad(3)}"
+}
+
+fn Model.extremes(self) -> (Int, Int) {
+  var gaps: List<Int> = [0]
+  for piece in @pieces {
+    sizes = [piece.size - piece.under, piece.size + piece.over]
+    gaps = gaps.flat_map(gap => sizes.map(size => gap + piece.sign * size))
+  }
+
+  gaps.sort()
+  (gaps[0], gaps[gaps.size - 1])
+}
+
+fn Model.headline(self) -> Text {
+  (least, most) = @extremes()
+  if @low <= least and most <= @high { return "Guaranteed to fit" }
+  if most < @low or least > @high { return "Can't fit" }
+  middle = F64(least + most) / 2.0
+  reach = F64(@pieces.sum(it => (it.over + it.under).pow(2))).sqrt() / 2.0
+  is_likely = F64(@low) <= middle - reach and middle + reach <= F64(@high)
+  if is_likely { "Likely to fit, but not guaranteed" } else { "Too many won't fit" }
+}
+
+// Presses one of the dialog's buttons, if it's there, and gives the model the numbers on its label.
+fn take_offer(tab: BrowserTab, edit model: Model, at: Int, is_guaranteed: Bool, is_equal: Bool) {
+  option = if is_guaranteed { ".worst_case" } else { ".statistical" }
+  tab.click("Solve {model.pieces[at].name}")
+  labels = tab.texts(css("{option} button"))
+  label = (if is_equal { labels.last() } else { labels.first() }) else {
+    tab.click("Close")
+    return
+  }
+
+  badge = tab.texts(css("{option} .promise"))
+  tab.click(css("{option} button", text: label))
+  numbers = label.words().list()[1..].map(word => {
+    word.bytes.filter(byte => byte.is_digit()).utf8_lossy().to_int()
+      else panic("“{word}” isn't a number")
+  })
+
+  edit piece = model.pieces[at]
+  (piece.size, piece.over, piece.under) = (numbers[0], numbers[1], numbers[numbers.size - 1])
+  expect badge == [model.headline()]
+  expect badge[0] == "Guaranteed to fit" or (not is_guaranteed and badge[0].starts_with("Likely"))
+}
+
+fn take_step(tab: BrowserTab, edit model: Model, step: Step, edit dice: random.Rng) {
+  (at, microns) = (dice.below(model.pieces.size), dice.below(100))
+  piece = copy model.pieces[at]
+  match step {
+    :over => {
+      tab.type("Over of {piece.name}", written(microns))
+      model.pieces[at].over = microns
+    }
+    :under => {
+      tab.type("Under of {piece.name}", "{microns}e-3")
+      model.pieces[at].under = microns
+    }
+    :require_gap => {
+      // The limits follow the chain about, or most runs would soon only say "Can't fit".
+      (least, most) = model.extremes()
+      middle = (least + most) / 2
+      (model.low, model.high) = (middle - 2 * microns, middle + dice.below(200))
+      tab.type("Smallest gap", written(model.low))
+      tab.type("Largest gap", written(model.high))
+    }
+    :flip => {
+      tab.click("{piece.name} {if piece.sign > 0 { "opens" } else { "closes" }} the gap")
+      model.pieces[at].sign = -piece.sign
+    }
+    :remove => {
+      tab.click("Remove {piece.name}")
+      _ = model.pieces.remove(at)
+    }
+    :take_offer => take_offer(tab, edit model, at, dice.below(2) == 0, dice.below(2) == 0)
+    :undo_a_removal => {
+      tab.click("Remove {piece.name}")
+      tab.click("Undo")
+    }
+    :reload => tab.reload()
+  }
+}
+
+// A page is too slow for hundreds of generated runs, so there are a few, each with every kind of
+// step.
+test "after a run of edits, the page agrees with a plain list of numbers" {
+  set_time_limit(120s)
+  var dice = random.new(each(1..=6)), model = fixture
+  var steps: List<Step> =
+    Step.all[..] + Step.all + List.filled(4, Step.require_gap) + List.filled(6, Step.take_offer)
+  dice.shuffle(edit steps)
+  tab = open_tab("/")
+  for step in steps {
+    take_step(tab, edit model, step, edit dice)
+    (least, most) = model.extremes()
+    figures = tab.texts(css(".figures dd"))
+    expect tab.texts(css(".verdict h2")) == [model.headline()]
+    expect figures[0] == "{written(least)} to {written(most)}"
+    expect figures[4] == written(model.pieces.sum(it => it.sign * it.size))
+
+    // The sort is stable, and the pieces are still in the order of their letters.
+    ranked = model.pieces.sorted_by(it => -(it.over + it.under))
+    expect tab.texts(css(".ranking .name")) == ranked.map(it => it.name)
+  }
+}
