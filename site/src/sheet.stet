@@ -152,6 +152,9 @@ pub fn Sheet.add_row(edit self) -> Id? {
 }
 
 pub fn Sheet.remove_row(edit self, id: Id) {
+  claim identical(self, Sheet { ..old self, rows: @rows })
+  claim @rows == (old @rows).filter(row => row.id != id)
+
   // allow(slow-guard): there are at most 52 rows.
   @rows.retain(row => row.id != id)
 }

@@ -18,11 +18,21 @@ pub fn Shelf.entry(self, id: Int) -> Entry {
 }
 
 pub fn Shelf.save(edit self, id: Int, take sheet: Sheet) {
+  claim @entries.size == old @entries.size
+  claim every at, entry in old @entries {
+    if entry.id != id { @entries[at] == entry }
+  }
+
+  claim if (old @entries).any(it => it.id == id) { @entry(id) == Entry { id, sheet: old sheet } }
+
   if edit @entries.first_where(it => it.id == id) is some(entry) { entry.sheet = sheet }
 }
 
 // Returns the sheet's id. One that's already on the shelf isn't added a second time.
 pub fn Shelf.add(edit self, take sheet: Sheet) -> Int {
+  claim (old @entries).is_prefix_of(@entries)
+  claim @entries.has(Entry { id: result, sheet: old sheet })
+
   if @entries.first_where(it => it.sheet == sheet) is some(same) { return same.id }
   @entries.push(Entry { id: @next_id, sheet })
   @next_id += 1
@@ -31,6 +41,12 @@ pub fn Shelf.add(edit self, take sheet: Sheet) -> Int {
 
 // An empty sheet takes the place of the last one, so that there's always one to show.
 pub fn Shelf.delete(edit self, id: Int) {
+  claim every entry in old @entries {
+    if entry.id != id { @entries.has(entry) }
+  }
+
+  claim every entry in @entries { entry.id != id or entry.sheet == Sheet {} }
+
   rest = @entries.filter(it => it.id != id)
   @entries = if rest.is_empty() { [Entry { id: @next_id, sheet: Sheet {} }] } else { rest }
   @next_id += 1
