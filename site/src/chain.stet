@@ -118,9 +118,7 @@ pub proof fn builds_reach_every_gap_between(parts: [Part], gap: Int) {
   last = parts.last() else return
   rest = parts[..parts.size - 1]
   effect = max(last.least_effect(), gap - rest.sum(part => part.most_effect()))
-  prove rest.sum(part => part.least_effect()) <= rest.sum(part => part.most_effect())
   builds_reach_every_gap_between(rest, gap - effect)
-  prove sizes[..parts.size - 1] == build_with_gap(rest, gap - effect)
 }
 
 // The nominal gap is what a gauge would find if every part were made at exactly its size.

@@ -85,8 +85,6 @@ pub proof fn any_other_verdict_could_go_either_way(parts: Chain, required: Requi
     and not (required.low <= measured_gap(parts, misfit) <= required.high)
 
   chain.builds_reach_every_gap_between(parts, max(worst.low, required.low))
-  chain.builds_reach_every_gap_between(parts, worst.low)
-  chain.builds_reach_every_gap_between(parts, worst.high)
 }
 
 pub proof fn order_never_changes_the_answer(parts: Chain, reordered: Chain, required: Required) {

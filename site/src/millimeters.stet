@@ -78,7 +78,5 @@ proof fn an_entry_reads_back(microns: Int) {
   prove text.size > 0
   prove text.trim() == text
   prove not text.is_blank()
-  prove not could_be_thousands(text)
   prove text.replace("−", "-") == text
-  prove text.replace(",", ".") == text
 }

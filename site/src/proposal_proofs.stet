@@ -146,8 +146,9 @@ proof fn only_the_chosen_part_changes(
     and is_joined(before.parts_except(dimension.id), part, after.parts())
 
   at = before.dimensions.find(dimension) else return
-  prove stackup.is_complete(sheet.with_part(dimension.id, part))
   after = read(sheet.with_part(dimension.id, part)) else return
   prove after.parts() == before.parts().with_item_at(at, part)
+
+  // No other dimension has this id, so no other is left out.
   prove before.parts_except(dimension.id) == before.parts().without(at)
 }

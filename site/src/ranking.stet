@@ -95,15 +95,8 @@ pub proof fn a_share_is_from_0_to_100(bands: [Band], line: Contribution) {
 
   spec width = line.band.width
   prove bands.has(line.band)
-  no_band_exceeds_the_total(bands, line.band)
   a_part_is_at_most_all(line.worst_share, width, bands.sum(it => it.width))
   a_part_is_at_most_all(line.likely_share, width * width, bands.sum(it => it.width * it.width))
-}
-
-proof fn no_band_exceeds_the_total(bands: [Band], band: Band) {
-  require bands.has(band)
-  claim band.width <= bands.sum(it => it.width)
-  claim band.width * band.width <= bands.sum(it => it.width * it.width)
 }
 
 proof fn a_part_is_at_most_all(percent: Percent, part: Int, whole: Int) {

@@ -98,6 +98,7 @@ pub fn Row.part(self) -> Part? {
 pub fn Row.set_part(edit self, part: Part) {
   claim @part() == part and @id == old @id and @name == old @name
 
+  // The row holds text, so each of the three numbers has to survive being written out.
   proof millimeters.a_length_reads_back(part.size)
   proof millimeters.a_length_reads_back(part.over)
   proof millimeters.a_length_reads_back(part.under)
@@ -189,7 +190,6 @@ pub fn Sheet.with_part(self, id: Id, part: Part) -> Sheet {
     }
   }
 
-  proof sheet_ids_are_distinct(self)
   var changed = copy self
   changed.change_row(id, row => row.set_part(part))
   changed

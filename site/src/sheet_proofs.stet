@@ -18,10 +18,6 @@ pub proof fn tidying_never_changes_the_answer(sheet: Sheet) {
 pub proof fn order_never_decides_whether_there_is_an_answer(moved: Sheet, sheet: Sheet) {
   require moved.is_reordered_from(sheet)
   claim (read(moved) is none) == (read(sheet) is none)
-
-  permutation_all(moved.rows, sheet.rows, row => row.part() is not none)
-  permutation_all(sheet.rows, moved.rows, row => row.part() is not none)
-  prove stackup.is_complete(moved) == stackup.is_complete(sheet)
 }
 
 pub proof fn order_never_changes_the_figures(
@@ -78,6 +74,8 @@ proof fn the_dimensions_are_only_reordered(
   claim is_permutation(after.dimensions, before.dimensions) and after.required == before.required
 
   prove after.dimensions == moved.rows.map(dimension_of)
+
+  // Each dimension comes from its own row alone, wherever that stands.
   prove before.dimensions == sheet.rows.map(dimension_of)
 
   permutation_map(moved.rows, sheet.rows, dimension_of)

@@ -135,6 +135,8 @@ proof fn a_tiny_spread_gains_nothing(budget: Budget, part: Part) {
   spec twice_middle = part.least_effect() + part.most_effect()
   spec room =
     budget.room - max(twice_middle - budget.twice_ideal, budget.twice_ideal - twice_middle)
+
+  // The band leaves a micron for any spread at all, and what's then left over is even.
   prove part.band() <= room and (budget.used == 0 or part.band() < room)
   prove (room - budget.used - part.band()).floor_mod(2) == 0
 }

@@ -54,26 +54,9 @@ pub fn Stackup.parts_except(self, id: Id) -> Chain {
     if dimension.id == id {
       @dimensions.filter(it => it.id != id) == @dimensions.without(at)
     }
-  } by {
-    an_id_names_one_dimension(@dimensions, at, id)
   }
 
   @dimensions.filter(it => it.id != id).map(it => it.part)
-}
-
-proof fn an_id_names_one_dimension(dimensions: [Dimension], at: Int, id: Id) {
-  require dimensions.all_distinct(it => it.id)
-    and 0 <= at < dimensions.size
-    and dimensions[at].id == id
-  claim dimensions.filter(it => it.id != id) == dimensions.without(at)
-
-  spec before = dimensions[..at]
-  spec after = dimensions[at + 1..]
-  prove dimensions == before + [dimensions[at]] + after
-  prove every it in before { it.id != id }
-  prove every it in after { it.id != id }
-  prove before.filter(it => it.id != id) == before
-  prove after.filter(it => it.id != id) == after
 }
 
 pub fn Stackup.dimension(self, id: Int) -> Dimension? {

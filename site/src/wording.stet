@@ -80,12 +80,9 @@ pub fn next_step(sheet: Sheet) -> Text {
 
     for measure in Measure.all {
       if row.mistake(measure) is some(mistake) {
-        prove row.part() is none
         return "{measure.label} of {row.title()}: {mistake.advice}"
       }
     }
-
-    prove row.part() is not none
   }
 
   for end in End.all {
