@@ -1,7 +1,7 @@
 // What the solver's dialog promises. Each promise is judged by writing a part into the sheet, as
 // the dialog's buttons do, and reading the sheet again.
 import ./budget { Basis, is_joined }
-import ./chain { Chain, Part }
+import ./chain { Part, is_build, measured_gap }
 import ./fit
 import ./proposal { Proposal, solve }
 import ./sheet { Sheet }
@@ -20,7 +20,8 @@ pub proof fn a_proposal_gives_the_answer_shown(
   require identical(solve(before, dimension, basis), :proposed(found))
   claim read(sheet.with_part(dimension.id, found.part)) is some(after)
     and identical(after.answer(), found.answer)
-  claim basis.accepts(found.answer.verdict)
+  claim found.answer.verdict == :guaranteed
+    or (basis == :statistical and found.answer.verdict == :likely)
   claim found.part.over >= 0
     and found.part.under >= 0
     and found.part.direction == dimension.part.direction
@@ -37,6 +38,33 @@ pub proof fn a_proposal_gives_the_answer_shown(
     before.required,
     basis,
   )
+}
+
+// The harm to rule out: someone takes either button under a badge that says it's guaranteed, makes
+// every part to the sheet that results, and finds that they don't go together.
+pub proof fn a_guaranteed_offer_fits_every_build(
+  sheet: Sheet,
+  before: Stackup,
+  dimension: Dimension,
+  basis: Basis,
+  found: Proposal,
+  taken: Part,
+  after: Stackup,
+  sizes: [Int],
+) {
+  require read(sheet) == before and before.dimensions.has(dimension)
+  require identical(solve(before, dimension, basis), :proposed(found))
+  require basis == :worst_case or found.answer.verdict == :guaranteed
+  require taken == found.part or found.equal == taken
+  require read(sheet.with_part(dimension.id, taken)) == after and is_build(after.parts(), sizes)
+  claim before.required.low <= measured_gap(after.parts(), sizes) <= before.required.high
+
+  a_proposal_gives_the_answer_shown(sheet, before, dimension, basis, found)
+  if found.equal == taken {
+    the_equal_offer_earns_the_badge(sheet, before, dimension, basis, found, taken)
+  }
+
+  fit.the_headline_is_true_of_every_build(after.parts(), sizes, before.required)
 }
 
 // If any part in that row would fit, there's a proposal, and its limits take in that part's. So the

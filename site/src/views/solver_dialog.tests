@@ -82,6 +82,18 @@ test "when the others leave no room it says so, and another dimension can be cho
     == ["48.000 +0.020 −0.000", "A band of 20 µm, 40 µm narrower than now."]
 }
 
+test "a part that would have to be shorter than nothing gets no offer" {
+  // The other parts then overlap by 6 mm, even with no shim.
+  tab = open_tab("/")
+  tab.type("Size of Platen", "18")
+  tab.click("Solve Ground shim")
+  expect offer(tab, each(Basis.worst_case, :statistical)) == [
+    "No tolerance would do",
+    "It would have to be shorter than nothing, or longer than 10 m. Check the sizes and directions.",
+  ]
+  expect tab.count(css(".option button")) == 0
+}
+
 test "the ranking opens the solver too, and closing it changes nothing" {
   tab = open_tab("/")
   tab.click(css(".ranking button", text: "Platen"))
