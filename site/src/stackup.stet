@@ -14,6 +14,7 @@ pub type Stackup { pub readonly dimensions: List<Dimension>, pub readonly requir
 
 // There's no answer until every row can be read, since one that was skipped could hide a misfit.
 pub fn read(sheet: Sheet) -> Stackup? {
+  claim never panics
   claim (result is not none) == is_complete(sheet)
   claim if result is some(stackup) { stackup.is_read_from(sheet) }
 

@@ -88,6 +88,16 @@ test "the solver closes when another tab changes the sheet, and stays closed" {
   expect not first.is_visible(role(:dialog))
 }
 
+test "an offer can't be taken once another tab has changed the part that it was for" {
+  (first, second) = (open_tab("/"), open_tab("/"))
+  first.click("Solve Platen")
+  expect first.is_visible("Use 8.000 +0.000 −0.030")
+  second.click("Platen closes the gap")
+  expect not first.is_visible(role(:dialog)) and first.is_visible("Can't fit")
+  first.click("Solve Platen")
+  expect first.texts(css(".option .callout")) == ["No tolerance would do", "No tolerance would do"]
+}
+
 test "saved text that's damaged gives the example" {
   tab = open_tab("/")
   tab.store(:local, "stack-ups", `{"entries": [], "next_id": 0, "last_opened": 0}`)
