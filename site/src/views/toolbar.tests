@@ -54,6 +54,16 @@ test "a duplicate is changed apart from its original" {
   expect tab.value("Size of Platen") == "8.000"
 }
 
+test "two tabs that each start a stack-up get one each" {
+  item = each("Duplicate this one", "New stack-up")
+  (first, second) = (open_tab("/"), open_tab("/"))
+  choose(first, item)
+  choose(second, item)
+  first.type("Title", "Thin shim")
+  second.type("Title", "Thick shim")
+  expect listed(first) == ["Implant test fixture", "Thin shim", "Thick shim"]
+}
+
 test "deleting asks first, and the last one leaves an empty sheet" {
   tab = open_tab("/")
   open_dowel(tab)
