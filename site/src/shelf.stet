@@ -5,8 +5,13 @@ import ./sheet { Sheet }
 pub data Entry is Json { key id: Int, sheet: Sheet }
 
 // An id is never used again, so a tab can't mistake a new stack-up for one that was deleted.
-pub data Shelf is Json { entries: List<Entry>, next_id: Int, last_opened: Int }
+pub type Shelf { pub readonly entries: List<Entry>, next_id: Int, pub last_opened: Int }
   where entries.size > 0
+  claim every at, entry in @entries {
+    entry.id < @next_id and every earlier in 0..at { @entries[earlier].id != entry.id }
+  }
+
+pub Shelf is Json
 
 pub fn Shelf.new(take first: Sheet) -> Shelf {
   Shelf { entries: [Entry { id: 0, sheet: first }], next_id: 1, last_opened: 0 }
@@ -14,6 +19,10 @@ pub fn Shelf.new(take first: Sheet) -> Shelf {
 
 // The entry with this id, or the newest if that one has been deleted.
 pub fn Shelf.entry(self, id: Int) -> Entry {
+  claim every entry in @entries {
+    if entry.id == id { result == entry }
+  }
+
   @entries.first_where(it => it.id == id) else @entries[@entries.size - 1]
 }
 
@@ -30,8 +39,10 @@ pub fn Shelf.save(edit self, id: Int, take sheet: Sheet) {
 
 // Returns the sheet's id. One that's already on the shelf isn't added a second time.
 pub fn Shelf.add(edit self, take sheet: Sheet) -> Int {
-  claim (old @entries).is_prefix_of(@entries)
-  claim @entries.has(Entry { id: result, sheet: old sheet })
+  claim @entries == old @entries + [Entry { id: result, sheet: old sheet }]
+
+  // The harm to rule out: what's typed in a new stack-up lands on one that was already there.
+  claim every entry in old @entries { entry.id != result }
 
   if @entries.first_where(it => it.sheet == sheet) is some(same) { return same.id }
   @entries.push(Entry { id: @next_id, sheet })
