@@ -41,6 +41,15 @@ pub fn open(id: Int) {
 
 pub fn add(sheet: Sheet) { open(@saved.change(it => it.add(sheet))) }
 
+// Following a link a second time doesn't leave a second copy.
+pub fn open_or_add(sheet: Sheet) {
+  if @entries.first_where(it => it.sheet == sheet) is some(same) {
+    open(same.id)
+  } else {
+    add(sheet)
+  }
+}
+
 pub fn duplicate() { add(Sheet { ..@current, title: "{@current.name()}, copy" }) }
 
 pub fn delete(id: Int) {

@@ -22,7 +22,7 @@ task open_shared_link {
 
   if not link.is_shared(router.fragment()) { return }
   if link.sheet_in(router.fragment()) is some(sheet) {
-    bench.add(sheet)
+    bench.open_or_add(sheet)
     toasts.show("Opened “{sheet.name()}” from the link.")
   } else {
     toasts.show(

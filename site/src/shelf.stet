@@ -7,6 +7,7 @@ pub data Entry is Json { key id: Int, sheet: Sheet }
 // An id is never used again, so a tab can't mistake a new stack-up for one that was deleted.
 pub type Shelf { pub readonly entries: List<Entry>, next_id: Int, pub last_opened: Int }
   where entries.size > 0
+  // allow(slow-guard): a shelf only holds the stack-ups that one person has opened.
   claim every at, entry in @entries {
     entry.id < @next_id and every earlier in 0..at { @entries[earlier].id != entry.id }
   }
@@ -37,14 +38,13 @@ pub fn Shelf.save(edit self, id: Int, take sheet: Sheet) {
   if edit @entries.first_where(it => it.id == id) is some(entry) { entry.sheet = sheet }
 }
 
-// Returns the sheet's id. One that's already on the shelf isn't added a second time.
+// Returns the sheet's id.
 pub fn Shelf.add(edit self, take sheet: Sheet) -> Int {
   claim @entries == old @entries + [Entry { id: result, sheet: old sheet }]
 
   // The harm to rule out: what's typed in a new stack-up lands on one that was already there.
   claim every entry in old @entries { entry.id != result }
 
-  if @entries.first_where(it => it.sheet == sheet) is some(same) { return same.id }
   @entries.push(Entry { id: @next_id, sheet })
   @next_id += 1
   @next_id - 1
