@@ -1,5 +1,6 @@
 import test_tabs { css, open_tab }
 import ./examples
+import ./sheet { Sheet }
 
 with test_tabs
 
@@ -16,6 +17,14 @@ test "a link carries the stack-up to another browser, and leaves what's saved th
   other.click("Stack-ups")
   other.click("Implant test fixture")
   expect other.value("Size of Platen") == "8.000"
+}
+
+test "a colleague's version, opened in another tab, doesn't take this tab over at a reload" {
+  tab = open_tab("/")
+  theirs = Sheet { ..examples.fixture, smallest_gap: "0.050" }
+  expect open_tab("/#{link.fragment_for(theirs)}").is_visible("Guaranteed to fit")
+  tab.reload()
+  expect tab.value("Smallest gap") == "0.060" and not tab.is_visible("Guaranteed to fit")
 }
 
 test "opening a link twice adds it once" {
