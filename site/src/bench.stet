@@ -10,8 +10,16 @@ import ./stackup
 
 live saved = storage.slot("stack-ups", Shelf(examples.fixture), on.outside_change: start_afresh())
 
-// Each tab has a stack-up of its own open, so that two can be compared.
-var open_id = @saved.value.last_opened
+// Each tab has a stack-up of its own open, so that two can be compared, and keeps it through a
+// reload. Only a new tab starts on the one that was opened last.
+live remembered_id = storage.slot<Int?>("open-stack-up", none, area: :session)
+var open_id = @remembered_id.value else @saved.value.last_opened
+
+task remember_what_is_open {
+  restart on @open_id
+
+  @remembered_id.set(@open_id)
+}
 
 // The dimension that the solver is open on.
 pub var solving: Id? = none
