@@ -144,6 +144,18 @@ test "undo never reaches into another stack-up, or over another tab's work" {
   expect tab.is_disabled("Undo")
 }
 
+test "a removed row can still be brought back after a look at another stack-up" {
+  tab = open_tab("/")
+  tab.click("Remove Platen")
+
+  // The look is taken in this tab, or in a second one.
+  open_dowel(if each(false, true) { open_tab("/") } else { tab })
+  choose(tab, "Implant test fixture")
+  expect not tab.is_disabled("Undo")
+  tab.click("Undo")
+  expect tab.value("Size of Platen") == "8.000"
+}
+
 test "typing again after an undo is a new step" {
   tab = open_tab("/")
   for name in ["Anvil", "Ram"] {
