@@ -7,12 +7,17 @@ import ./sheet { Sheet }
 
 with test_tabs
 
-type Step = add_row | start_new | duplicate | follow_link | open | reload
+type Step = add_row | undo | redo | start_new | duplicate | follow_link | open | reload
 
 data Saved { title: Text, rows: Int }
 
-// What one tab has open, as a position among the saved stack-ups.
-data Seat { tab: BrowserTab, open: Int = 0 }
+// How many added rows a tab can take back, and put in again.
+data Reach { undo: Int = 0, redo: Int = 0 }
+
+// What one tab has open, and its reach in each stack-up. Both go by position among the saved ones.
+data Seat { tab: BrowserTab, open: Int = 0, reaches: Map<Int, Reach> = Map() }
+
+fn Seat.reach(self) -> Reach { @reaches.get(@open) else Reach {} }
 
 data Model { saved: List<Saved>, seats: List<Seat> }
 
@@ -21,18 +26,34 @@ fn Model.add(edit self, seat: Int, take added: Saved) {
   @saved.push(added)
 }
 
+// Only a change to the very same stack-up ends the other tab's reach in it.
+fn Model.change(edit self, seat: Int, rows_added: Int, reach: Reach) {
+  open = @seats[seat].open
+  @saved[open].rows += rows_added
+  @seats[seat].reaches[open] = reach
+  @seats[1 - seat].reaches[open] = Reach {}
+}
+
 fn choose(tab: BrowserTab, item: Str) {
   tab.click("Stack-ups")
   tab.click(item)
 }
 
 fn Model.take_step(edit self, seat: Int, step: Step, edit dice: random.Rng) {
-  (tab, open) = (@seats[seat].tab, @seats[seat].open)
-  before = copy @saved[open]
+  (tab, reach) = (@seats[seat].tab, @seats[seat].reach())
+  before = copy @saved[@seats[seat].open]
   match step {
     :add_row => {
       tab.click("Add a dimension")
-      @saved[open].rows += 1
+      @change(seat, 1, Reach { undo: reach.undo + 1 })
+    }
+    :undo => if reach.undo > 0 {
+      tab.click("Undo")
+      @change(seat, -1, Reach { undo: reach.undo - 1, redo: reach.redo + 1 })
+    }
+    :redo => if reach.redo > 0 {
+      tab.click("Redo")
+      @change(seat, 1, Reach { undo: reach.undo + 1, redo: reach.redo - 1 })
     }
     :start_new => {
       choose(tab, "New stack-up")
@@ -53,11 +74,14 @@ fn Model.take_step(edit self, seat: Int, step: Step, edit dice: random.Rng) {
       choose(tab, css("[role=menuitemradio]:nth-child({chosen + 1})"))
       @seats[seat].open = chosen
     }
-    :reload => tab.reload()
+    :reload => {
+      tab.reload()
+      @seats[seat].reaches.clear()
+    }
   }
 }
 
-test "each tab keeps its own stack-up, whatever is done in the other" {
+test "each tab keeps its own stack-up and its undo, whatever is done in the other" {
   set_time_limit(120s)
   var dice = random.new(each(1..=4))
   var model = Model {
@@ -65,14 +89,19 @@ test "each tab keeps its own stack-up, whatever is done in the other" {
     seats: [Seat { tab: open_tab("/") }, Seat { tab: open_tab("/") }],
   }
 
-  var steps: List<Step> =
-    Step.all[..] + Step.all + List.filled(8, Step.add_row) + List.filled(6, Step.open)
+  var steps: List<Step> = Step.all[..]
+    + Step.all
+    + List.filled(8, Step.add_row)
+    + List.filled(6, Step.open)
+    + List.filled(4, Step.undo)
   dice.shuffle(edit steps)
   for step in steps {
     model.take_step(dice.below(2), step, edit dice)
     for seat in model.seats {
       shown = Saved { title: seat.tab.value("Title"), rows: seat.tab.count(css(".rows .fields")) }
       expect shown == model.saved[seat.open]
+      expect seat.tab.is_enabled("Undo") == (seat.reach().undo > 0)
+      expect seat.tab.is_enabled("Redo") == (seat.reach().redo > 0)
     }
   }
 }
