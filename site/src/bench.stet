@@ -5,7 +5,7 @@ import extra/undo { History }
 import ./chain { Part }
 import ./examples
 import ./sheet { End, Id, Measure, Sheet }
-import ./shelf { Shelf }
+import ./shelf { Entry, Shelf }
 import ./stackup
 
 live saved = storage.slot("stack-ups", Shelf(examples.fixture), on.outside_change: start_afresh())
@@ -24,14 +24,16 @@ task remember_what_is_open {
 // The dimension that the solver is open on.
 pub var solving: Id? = none
 
-var history = History<Sheet>.new()
+// What this tab can undo in each stack-up, and the sheet that those steps have led to.
+data Trail { history: History<Sheet> = History.new(), sheet: Sheet = Sheet {} }
+var trails = Map<Int, Trail>()
 
 // A run of keys in one field is one step to undo.
 type Field = title | name(Id) | measure(Id, Measure) | gap(End)
 var typing_in: Field? = none
 
-pub live can_undo = @history.can_undo()
-pub live can_redo = @history.can_redo()
+pub live can_undo = @trails.get(@current_id)?.history.can_undo() else false
+pub live can_redo = @trails.get(@current_id)?.history.can_redo() else false
 
 pub live entries = @saved.value.entries
 pub live current_id = @saved.value.entry(@open_id).id
@@ -65,24 +67,32 @@ pub fn delete(id: Int) {
   open(@current_id)
 }
 
-// Forgets whatever belonged to the sheet that was showing.
+// Catches up after another stack-up has been opened, or another tab has saved.
 fn start_afresh() {
   @open_id = @current_id
-  @history.clear()
   @typing_in = none
   stop_solving()
+
+  // Once another tab has changed a sheet, undoing a step here would erase that tab's work.
+  on_shelf = @entries
+  @trails.retain((id, trail) => on_shelf.has(Entry { id, sheet: trail.sheet }))
 }
 
 fn save(sheet: Sheet) {
   id = @current_id
   @saved.change(it => it.save(id, sheet))
+  if edit @trails.get(id) is some(trail) { trail.sheet = sheet }
 }
 
 fn change(make_change: fn(edit Sheet), field: Field? = none) {
   var changed = copy @current
   make_change(edit changed)
   if changed == @current { return }
-  if field is none or field != @typing_in { @history.record(@current) }
+  if field is none or field != @typing_in {
+    (id, before) = (@current_id, @current)
+    @trails.get_or_insert(id, Trail {}).history.record(before)
+  }
+
   @typing_in = field
   save(changed)
 }
@@ -91,9 +101,12 @@ pub type Travel = undo | redo
 
 pub fn travel(direction: Travel) {
   var sheet = copy @current
-  has_moved = if direction == :undo { @history.undo(edit sheet) } else { @history.redo(edit sheet) }
+  if edit @trails.get(@current_id) is some(trail) {
+    if direction == :undo { trail.history.undo(edit sheet) } else { trail.history.redo(edit sheet) }
+  }
+
   @typing_in = none
-  if has_moved { save(sheet) }
+  if sheet != @current { save(sheet) }
 }
 
 pub fn set_title(text: Str) { change(it => it.title = text, field: :title) }
