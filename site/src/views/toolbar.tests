@@ -28,6 +28,13 @@ test "a reload keeps the stack-up that's open, even half typed" {
   expect tab.is_visible("No answer yet")
 }
 
+// A page test can't kill the browser, so this looks in the one area that outlasts a crash.
+test "what's typed is saved where a crash can't take it" {
+  tab = open_tab("/")
+  tab.type("Title", "Reamer trial")
+  expect (tab.stored(:unsent, "stack-ups") else "").contains("Reamer trial")
+}
+
 test "a stack-up can be built from nothing" {
   tab = open_tab("/")
   choose(tab, "New stack-up")
