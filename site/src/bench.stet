@@ -8,7 +8,12 @@ import ./sheet { End, Id, Measure, Sheet }
 import ./shelf { Entry, Shelf }
 import ./stackup
 
-live saved = storage.slot("stack-ups", Shelf(examples.fixture), on.outside_change: start_afresh())
+// Only the area :unsent outlasts a crash. Earlier builds saved in :local, so what they left there
+// stands in until the first save.
+live saved_earlier = storage.slot("stack-ups", Shelf(examples.fixture))
+
+live saved =
+  storage.slot("stack-ups", @saved_earlier.value, area: :unsent, on.outside_change: start_afresh())
 
 // Each tab has a stack-up of its own open, so that two can be compared, and keeps it through a
 // reload. Only a new tab starts on the one that was opened last.

@@ -1,4 +1,4 @@
-import test_tabs { BrowserTab, css, open_tab, role }
+import test_tabs { BrowserTab, css, open_blank_tab, open_tab, role }
 
 with test_tabs
 
@@ -33,6 +33,17 @@ test "what's typed is saved where a crash can't take it" {
   tab = open_tab("/")
   tab.type("Title", "Reamer trial")
   expect (tab.stored(:unsent, "stack-ups") else "").contains("Reamer trial")
+}
+
+test "stack-ups that an earlier build saved are still there, before and after a change" {
+  tab = open_blank_tab()
+  entries = `[{"id": 0, "sheet": {"title": "Jig"}}, {"id": 2, "sheet": {"title": "Vise"}}]`
+  tab.store(:local, "stack-ups", "\{\"entries\": {entries}, \"next_id\": 3, \"last_opened\": 2}")
+  tab.visit("/")
+  expect tab.value("Title") == "Vise"
+  tab.type("Title", "Vise, rev B")
+  tab.reload()
+  expect listed(tab) == ["Jig", "Vise, rev B"]
 }
 
 test "a stack-up can be built from nothing" {
@@ -117,7 +128,7 @@ test "an offer can't be taken once another tab has changed the part that it was 
 
 test "saved text that's damaged gives the example" {
   tab = open_tab("/")
-  tab.store(:local, "stack-ups", `{"entries": [], "next_id": 0, "last_opened": 0}`)
+  tab.store(each(:local, :unsent), "stack-ups", `{"entries": [], "next_id": 0, "last_opened": 0}`)
   tab.reload()
   expect tab.value("Title") == "Implant test fixture"
 }
