@@ -111,6 +111,18 @@ test "leaving a field shows how it was read, and leaves a mistake as it was type
   expect tab.value("Under of Platen") == "0.0125"
 }
 
+test "a half-typed number is left alone during a look at another window" {
+  field = each("Size of Platen", "Over of Platen", "Under of Platen", "Smallest gap", "Largest gap")
+  tab = open_tab("/")
+  tab.type(field, "1")
+
+  // A browser sends these when its tab or window is left, though the field keeps the caret.
+  for event in ["change", "blur"] { tab.fire_event(field, event) }
+  expect tab.value(field) == "1"
+  tab.focus("Title")
+  expect tab.value(field) == "1.000"
+}
+
 test "the page and the solver fit a phone, and the verdict stays by the fields" {
   tab = open_tab("/")
   tab.resize(360, 740)
