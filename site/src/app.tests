@@ -119,7 +119,7 @@ test "a half-typed number is left alone during a look at another window" {
   // A browser sends these when its tab or window is left, though the field keeps the caret.
   for event in ["change", "blur"] { tab.fire_event(field, event) }
   expect tab.value(field) == "1"
-  tab.focus("Title")
+  tab.focus(each("Title", "Size of Load cell"))
   expect tab.value(field) == "1.000"
 }
 

@@ -176,9 +176,16 @@ view LengthField(
       spellcheck="false"
       value={text}
       on.input={on.enter(value)}
-      on.change={bench.finish_typing()}
+      on.keydown.enter={bench.finish_typing()}
+      on.blur={if not is_caret_in_a_length() { bench.finish_typing() }}
     />
   </div>
+}
+
+// A field is blurred when its window is left too, but then it keeps the caret, and may be half
+// typed.
+fn is_caret_in_a_length() -> Bool {
+  Window.find(".length input", "").any(((_, has_focus)) => has_focus)
 }
 
 view Advice(label: Str, mistake: Mistake?) {
