@@ -1,4 +1,6 @@
 import test_tabs { BrowserTab, css, open_tab, role }
+import ../link
+import ../sheet { Row, Sheet }
 
 with test_tabs
 
@@ -58,6 +60,22 @@ test "an equal tolerance under the guaranteed badge is guaranteed, and a micron 
   expect headline(tab) == "Guaranteed to fit" and tab.is_visible("0.040 to 0.220")
   tab.type("Over of Load cell", "0.021")
   expect headline(tab) == "Likely to fit, but not guaranteed"
+}
+
+test "an equal tolerance isn't offered on the strength of another's estimate" {
+  rows = [
+    Row { id: 0, name: "Bore", direction: :opens, size: "10.02", over: "0.002", under: "0.002" },
+    Row { id: 1, name: "Coating", size: "0.006", over: "0.001", under: "0.001" },
+    Row { id: 2, name: "Runout", size: "0.004", over: "0.001", under: "0" },
+    Row { id: 3, name: "Plunger", size: "10", over: "0.001", under: "0.001" },
+  ]
+  shared = Sheet { rows, smallest_gap: "0.007", largest_gap: "0.017" }
+  tab = open_tab("/#{link.fragment_for(shared)}")
+  tab.click("Solve Plunger")
+
+  // The first offer centers the gap, 3.59 deviations from each limit. At ±0.001 it's 3 from one.
+  expect tab.texts(css(".statistical button")) == ["Use 10.000 +0.001 −0.006", "Or 10.000 ±0.001"]
+  expect tab.texts(css(".statistical .misfits b")) == ["About 1 in 3,000", "About 1 in 740"]
 }
 
 test "a new size is proposed in place of a negative tolerance" {
