@@ -113,6 +113,10 @@ pub proof fn the_equal_offer_earns_the_badge(
   claim read(sheet.with_part(dimension.id, equal)) is some(after)
     and after.answer().verdict == found.answer.verdict
 
+  // Whichever button is pressed, the sheet gets the figures that were shown with it.
+  claim read(sheet.with_part(dimension.id, equal)) is some(after)
+    and identical(after.answer(), found.answer)
+
   only_the_chosen_part_changes(sheet, before, dimension, equal)
   after = read(sheet.with_part(dimension.id, equal)) else return
   spec others = before.parts_except(dimension.id)
