@@ -1,22 +1,25 @@
 // What the solver found for one dimension, with the answer that taking it would give.
 import ./budget { Basis }
-import ./chain { Part, worst_case }
-import ./fit { Answer }
+import ./chain { Chain, Part, worst_case }
+import ./fit { Answer, Required }
 import ./millimeters { mm }
 import ./solver { widest, widest_equal }
 import ./solver_proofs
 import ./stackup { Dimension, Stackup }
 import ./wording { microns }
 
-// `equal` is the widest ± tolerance, unless that's nothing or is the proposal itself.
-pub data Proposal { part: Part, answer: Answer, equal: Part? }
+// A part for the dimension's row, and the answer that the sheet would then have.
+pub data Offer { part: Part, answer: Answer }
+
+// `equal` is the widest ± tolerance, unless that's nothing or is the first offer itself.
+pub data Proposal { first: Offer, equal: Offer? }
 
 pub type Outcome = proposed(Proposal) | refused(reason: Text)
 
 pub fn solve(stackup: Stackup, dimension: Dimension, basis: Basis) -> Outcome {
   require stackup.dimensions.has(dimension)
   claim never panics
-  claim if result is :proposed(found) { basis.accepts(found.answer.verdict) }
+  claim if result is :proposed(found) { basis.accepts(found.first.answer.verdict) }
 
   others = stackup.parts_except(dimension.id)
   required = stackup.required
@@ -30,18 +33,24 @@ pub fn solve(stackup: Stackup, dimension: Dimension, basis: Basis) -> Outcome {
         required,
         basis,
       )
-      equal = widest_equal(others, dimension.part, required, basis)
-      :proposed(Proposal {
-        part,
-        answer: fit.answer(others + [part], required),
-        equal: if equal == part or equal?.band() == 0 { none } else { equal },
-      })
+      first = offer(others, part, required)
+      if widest_equal(others, dimension.part, required, basis) is some(equal)
+          and equal != part
+          and equal.band() > 0 {
+        return :proposed(Proposal { first, equal: offer(others, equal, required) })
+      }
+
+      :proposed(Proposal { first, equal: none })
     }
     :no_room => :refused(why_no_room(others, required.limits().width(), basis))
     :out_of_reach => :refused(
       "It would have to be shorter than nothing, or longer than 10 m. Check the sizes and directions."
     )
   }
+}
+
+fn offer(others: Chain, part: Part, required: Required) -> Offer {
+  Offer { part, answer: fit.answer(others + [part], required) }
 }
 
 fn why_no_room(others: [Part], room: Int, basis: Basis) -> Text {

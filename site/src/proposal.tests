@@ -22,10 +22,12 @@ test "a proposal that's written into the sheet gives the answer that was shown" 
   before = stackup.read(sheet) else panic("the sheet is complete")
   for dimension in before.dimensions {
     :proposed(found) = solve(before, dimension, basis) else continue
-    expect stackup.read(sheet.with_part(dimension.id, found.part))?.answer() == found.answer
-    expect basis.accepts(found.answer.verdict)
+    expect stackup.read(sheet.with_part(dimension.id, found.first.part))?.answer()
+      == found.first.answer
+    expect basis.accepts(found.first.answer.verdict)
     equal = found.equal else continue
-    after = stackup.read(sheet.with_part(dimension.id, equal))
-    expect after?.answer().verdict == found.answer.verdict and equal != found.part
+    after = stackup.read(sheet.with_part(dimension.id, equal.part))
+    expect after?.answer() == equal.answer
+    expect equal.answer.verdict == found.first.answer.verdict and equal.part != found.first.part
   }
 }

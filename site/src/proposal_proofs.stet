@@ -8,7 +8,7 @@ import ./sheet { Sheet }
 import ./solver_proofs
 import ./stackup { Dimension, Stackup, read }
 
-// The badge, the chart and the estimate of misfits are all drawn from `found.answer`.
+// The badge, the chart and the estimate of misfits are all drawn from the first offer's answer.
 pub proof fn a_proposal_gives_the_answer_shown(
   sheet: Sheet,
   before: Stackup,
@@ -18,22 +18,22 @@ pub proof fn a_proposal_gives_the_answer_shown(
 ) {
   require read(sheet) == before and before.dimensions.has(dimension)
   require identical(solve(before, dimension, basis), :proposed(found))
-  claim read(sheet.with_part(dimension.id, found.part)) is some(after)
-    and identical(after.answer(), found.answer)
-  claim found.answer.verdict == :guaranteed
-    or (basis == :statistical and found.answer.verdict == :likely)
-  claim found.part.over >= 0
-    and found.part.under >= 0
-    and found.part.direction == dimension.part.direction
+  claim read(sheet.with_part(dimension.id, found.first.part)) is some(after)
+    and identical(after.answer(), found.first.answer)
+  claim found.first.answer.verdict == :guaranteed
+    or (basis == :statistical and found.first.answer.verdict == :likely)
+  claim found.first.part.over >= 0
+    and found.first.part.under >= 0
+    and found.first.part.direction == dimension.part.direction
 
-  only_the_chosen_part_changes(sheet, before, dimension, found.part)
-  after = read(sheet.with_part(dimension.id, found.part)) else return
+  only_the_chosen_part_changes(sheet, before, dimension, found.first.part)
+  after = read(sheet.with_part(dimension.id, found.first.part)) else return
   spec others = before.parts_except(dimension.id)
-  fit.order_never_changes_the_answer(after.parts(), others + [found.part], before.required)
+  fit.order_never_changes_the_answer(after.parts(), others + [found.first.part], before.required)
   solver_proofs.the_widest_fits(
     others,
     dimension.part,
-    found.part,
+    found.first.part,
     after.parts(),
     before.required,
     basis,
@@ -54,13 +54,13 @@ pub proof fn a_guaranteed_offer_fits_every_build(
 ) {
   require read(sheet) == before and before.dimensions.has(dimension)
   require identical(solve(before, dimension, basis), :proposed(found))
-  require basis == :worst_case or found.answer.verdict == :guaranteed
-  require taken == found.part or found.equal == taken
+  require basis == :worst_case or found.first.answer.verdict == :guaranteed
+  require taken == found.first.part or found.equal?.part == taken
   require read(sheet.with_part(dimension.id, taken)) == after and is_build(after.parts(), sizes)
   claim before.required.low <= measured_gap(after.parts(), sizes) <= before.required.high
 
   a_proposal_gives_the_answer_shown(sheet, before, dimension, basis, found)
-  if found.equal == taken {
+  if found.equal?.part == taken {
     the_equal_offer_earns_the_badge(sheet, before, dimension, basis, found, taken)
   }
 
@@ -82,9 +82,9 @@ pub proof fn no_wider_part_would_fit(
   require read(sheet.with_part(dimension.id, rival)) == after
     and basis.accepts(after.answer().verdict)
   claim solve(before, dimension, basis) is :proposed(found)
-    and found.part.size - found.part.under <= rival.size - rival.under
-    and rival.size + rival.over <= found.part.size + found.part.over
-    and (if rival.size == dimension.part.size { found.part.size == rival.size })
+    and found.first.part.size - found.first.part.under <= rival.size - rival.under
+    and rival.size + rival.over <= found.first.part.size + found.first.part.over
+    and (if rival.size == dimension.part.size { found.first.part.size == rival.size })
 
   only_the_chosen_part_changes(sheet, before, dimension, rival)
   spec others = before.parts_except(dimension.id)
@@ -108,24 +108,27 @@ pub proof fn the_equal_offer_earns_the_badge(
   equal: Part,
 ) {
   require read(sheet) == before and before.dimensions.has(dimension)
-  require identical(solve(before, dimension, basis), :proposed(found)) and found.equal == equal
+  require identical(solve(before, dimension, basis), :proposed(found))
+    and found.equal?.part == equal
   claim equal.over > 0 and equal == Part { ..dimension.part, over: equal.over, under: equal.over }
   claim read(sheet.with_part(dimension.id, equal)) is some(after)
-    and after.answer().verdict == found.answer.verdict
+    and after.answer().verdict == found.first.answer.verdict
 
   // Whichever button is pressed, the sheet gets the figures that were shown with it.
   claim read(sheet.with_part(dimension.id, equal)) is some(after)
-    and identical(after.answer(), found.answer)
+    and found.equal is some(shown)
+    and identical(after.answer(), shown.answer)
 
   only_the_chosen_part_changes(sheet, before, dimension, equal)
   after = read(sheet.with_part(dimension.id, equal)) else return
   spec others = before.parts_except(dimension.id)
+  fit.order_never_changes_the_answer(after.parts(), others + [equal], before.required)
   solver_proofs.both_offers_get_one_verdict(
     others,
     dimension.part,
-    found.part,
+    found.first.part,
     equal,
-    others + [found.part],
+    others + [found.first.part],
     after.parts(),
     before.required,
     basis,
@@ -146,7 +149,7 @@ pub proof fn no_wider_equal_would_fit(
   require read(sheet.with_part(dimension.id, rival)) == after
     and basis.accepts(after.answer().verdict)
   claim solve(before, dimension, basis) is :proposed(found)
-    and is_as_wide_and_equal(found.equal else found.part, rival)
+    and is_as_wide_and_equal((found.equal else found.first).part, rival)
 
   only_the_chosen_part_changes(sheet, before, dimension, rival)
   no_wider_part_would_fit(sheet, before, dimension, basis, rival, after)

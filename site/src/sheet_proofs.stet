@@ -57,10 +57,17 @@ pub proof fn order_never_changes_the_dialog(
   )
   if solve(before, dimension, basis) is :proposed(found) {
     fit.order_never_changes_the_answer(
-      others + [found.part],
-      reordered + [found.part],
+      others + [found.first.part],
+      reordered + [found.first.part],
       before.required,
     )
+    if found.equal is some(equal) {
+      fit.order_never_changes_the_answer(
+        others + [equal.part],
+        reordered + [equal.part],
+        before.required,
+      )
+    }
   }
 }
 

@@ -39,7 +39,10 @@ h3 { margin: 0; color: var(--muted-foreground); font-size: 0.9rem }
 .misfits { font-size: 0.9rem }
 .caution { padding-left: 0.6rem; border-left: 3px solid var(--caution); font-size: 0.9rem }
 
-.option footer { display: flex; flex-wrap: wrap; justify-content: start; gap: 0.4rem; margin-top: auto; padding-top: 0.3rem }
+.option footer { display: flex; justify-content: start; margin-top: 0; padding-top: 0.3rem }
+
+.equal { display: grid; justify-items: start; gap: 0.3rem; padding-top: 0.6rem; border-top: 1px solid var(--rule) }
+.equal p { font-size: 0.9rem }
 
 @media (max-width: 40rem) {
   .solver { padding: 0.9rem }

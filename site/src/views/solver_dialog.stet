@@ -5,10 +5,10 @@ import ../bench
 import ../budget { Basis }
 import ../chain { Part }
 import ../fit { Required }
-import ../proposal { Proposal, band_change, callout, cautions, solve }
+import ../proposal { Offer, band_change, callout, cautions, solve }
 import ../sheet { letter }
 import ../stackup { Dimension, Stackup }
-import ../wording { microns, misfits }
+import ../wording { microns, misfits, range }
 import ./gap_chart { GapChart }
 import ./result { VerdictIcon }
 
@@ -53,18 +53,22 @@ view Option(stackup: Stackup, dimension: Dimension, basis: Basis) {
     <h3>{heading(basis)}</h3>
     match solve(stackup, dimension, basis) {
       :proposed(found) => {
-        <Offer now={dimension.part} found={found} required={stackup.required}/>
+        <FirstOffer now={dimension.part} found={found.first} required={stackup.required}/>
         <footer>
           <button
             class.primary={basis == :worst_case}
-            on.click={bench.accept(dimension.id, found.part)}
+            on.click={bench.accept(dimension.id, found.first.part)}
           >
-            "Use {callout(found.part)}"
+            "Use {callout(found.first.part)}"
           </button>
-          if found.equal is some(equal) {
-            <button on.click={bench.accept(dimension.id, equal)}>"Or {callout(equal)}"</button>
-          }
         </footer>
+        if found.equal is some(equal) {
+          <EqualOffer
+            found={equal}
+            required={stackup.required}
+            on.accept={bench.accept(dimension.id, equal.part)}
+          />
+        }
       }
       :refused(reason) => {
         <p class="callout refused">"No tolerance would do"</p>
@@ -75,7 +79,7 @@ view Option(stackup: Stackup, dimension: Dimension, basis: Basis) {
 }
 
 // The badge is the verdict on the chain with this part in it, whichever basis found the part.
-view Offer(now: Part, found: Proposal, required: Required) {
+view FirstOffer(now: Part, found: Offer, required: Required) {
   verdict = found.answer.verdict
 
   <p class="callout">{callout(found.part)}</p>
@@ -84,4 +88,13 @@ view Offer(now: Part, found: Proposal, required: Required) {
   <GapChart answer={found.answer} required={required.limits()}/>
   <p class="misfits">"Expected not to fit: " <b>{misfits(found.answer, required)}</b></p>
   for caution in cautions(now, found.part) { <p class="caution">{caution}</p> }
+}
+
+// This earns the same badge as the first offer, but its figures are its own.
+view EqualOffer(found: Offer, required: Required, on.accept) {
+  <div class="equal">
+    <p>"With an equal tolerance, the worst case is {range(found.answer.worst)} mm."</p>
+    <p class="misfits">"Expected not to fit: " <b>{misfits(found.answer, required)}</b></p>
+    <button on.click={on.accept()}>"Or {callout(found.part)}"</button>
+  </div>
 }

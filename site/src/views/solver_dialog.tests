@@ -45,6 +45,7 @@ test "an equal tolerance can be taken instead" {
   tab = open_tab("/")
   tab.click("Solve Load cell")
   expect tab.texts(css(".worst_case button")) == ["Use 14.000 +0.000 −0.050"]
+  expect tab.is_visible("With an equal tolerance, the worst case is 0.001 to 0.259 mm.")
   tab.click("Or 14.000 ±0.059")
   expect tab.value("Over of Load cell") == "0.059" and tab.value("Under of Load cell") == "0.059"
   expect headline(tab) == "Likely to fit, but not guaranteed"
