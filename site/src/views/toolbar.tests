@@ -1,4 +1,4 @@
-import test_tabs { BrowserTab, css, open_blank_tab, open_tab, role }
+import test_tabs { BrowserTab, TabStorageArea, css, open_blank_tab, open_tab, role }
 
 with test_tabs
 
@@ -131,6 +131,25 @@ test "saved text that's damaged gives the example" {
   tab.store(each(:local, :unsent), "stack-ups", `{"entries": [], "next_id": 0, "last_opened": 0}`)
   tab.reload()
   expect tab.value("Title") == "Implant test fixture"
+}
+
+test "saved stack-ups that can't be read are reported, and their text is kept" {
+  area = each(TabStorageArea.local, :unsent)
+  entry = `{"id": 0, "sheet": {"title": "Jig"}}`
+  damaged = each(
+    "\{\"entries\": [{entry}",
+    "\{\"entries\": [{entry}, {entry}], \"next_id\": 1, \"last_opened\": 0}",
+  )
+  notice = "Your saved stack-ups couldn't be read. Their text is still in this browser's storage."
+  tab = open_tab("/")
+  expect not tab.is_visible(notice)
+  tab.store(area, "stack-ups", damaged)
+  tab.reload()
+  expect tab.is_visible(notice)
+  tab.type("Title", "Starting over")
+  expect tab.stored_keys(area).any(key => tab.stored(area, key) == damaged)
+  tab.reload()
+  expect not tab.is_visible(notice)
 }
 
 test "undo takes back a run of typing, a removal and a proposal, one at a time" {
