@@ -2,6 +2,7 @@
 import storage
 import extra/sortable { Move }
 import extra/undo { History }
+import widgets/toasts
 import ./chain { Part }
 import ./examples
 import ./sheet { End, Id, Measure, Sheet }
@@ -14,6 +15,16 @@ live saved_earlier = storage.slot("stack-ups", Shelf(examples.fixture))
 
 live saved =
   storage.slot("stack-ups", @saved_earlier.value, area: :unsent, on.outside_change: start_afresh())
+
+task report_unreadable {
+  run while @saved.is_unreadable or (@saved.found is none and @saved_earlier.is_unreadable)
+
+  toasts.show(
+    "Your saved stack-ups couldn't be read. Their text is still in this browser's storage.",
+    kind: :error,
+    duration: 0s,
+  )
+}
 
 // Each tab has a stack-up of its own open, so that two can be compared, and keeps it through a
 // reload. Only a new tab starts on the one that was opened last.
