@@ -44,6 +44,8 @@ pub fn letter(id: Id) -> Text {
   if id < 26 { "{last}" } else { "A{last}" }
 }
 
+pub proof fn no_two_rows_share_a_letter(a: Id, b: Id) { claim (letter(a) == letter(b)) == (a == b) }
+
 pub fn Row.title(self) -> Text {
   if @name.is_blank() { "Dimension {letter(@id)}" } else { @name.trim() }
 }

@@ -2,11 +2,41 @@
 import ./budget { Basis }
 import ./chain { Part }
 import ./fit
+import ./millimeters { read_gap, read_length }
 import ./proposal { solve }
 import ./ranking
 import ./sheet { Row, Sheet }
 import ./solver_proofs
 import ./stackup { Dimension, Stackup, read }
+
+// The harm to rule out: the answer is exact, but for numbers other than those that were typed, as
+// when over is read as under. This names the fields, and so trusts none of the sheet's methods.
+pub proof fn the_answer_is_for_what_was_typed(sheet: Sheet, stackup: Stackup) {
+  require read(sheet) == stackup
+  claim read_gap(sheet.smallest_gap) == stackup.required.low
+    and read_gap(sheet.largest_gap) == stackup.required.high
+  claim every i, row in sheet.rows {
+    part = stackup.dimensions[i].part
+    part.direction == row.direction
+      and read_length(row.size) == part.size
+      and read_length(row.over) == part.over
+      and read_length(row.under) == part.under
+  }
+}
+
+// Nor is an answer withheld from a sheet whose fields can all be read.
+pub proof fn a_filled_in_sheet_has_an_answer(sheet: Sheet) {
+  require sheet.rows.size > 0
+  require every row in sheet.rows {
+    read_length(row.size) succeeds
+      and read_length(row.over) succeeds
+      and read_length(row.under) succeeds
+  }
+
+  require read_gap(sheet.smallest_gap) succeeds and read_gap(sheet.largest_gap) succeeds
+  require read_gap(sheet.smallest_gap) <= read_gap(sheet.largest_gap)
+  claim read(sheet) is not none
+}
 
 // Leaving a field rewrites every number. That never changes the stack-up that they're read as, from
 // which every figure comes, and it neither makes an answer appear nor takes one away.

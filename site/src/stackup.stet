@@ -80,6 +80,11 @@ pub fn Stackup.ranking(self) -> List<Contribution> {
     result.map(it => it.band),
     @dimensions.map(it => Band { id: it.id, width: it.part.over + it.part.under }),
   )
+  claim every i in 1..result.size { result[i - 1].band.width >= result[i].band.width }
+  claim every line in result {
+    line.place == 1 + @bands().count(it => it.width > line.band.width)
+  }
+
   claim every line in result {
     is_share(line.worst_share, line.band.width, chain.worst_case(@parts()).width())
       and is_share(line.likely_share, line.band.width * line.band.width, squared_spread(@parts()))
