@@ -64,6 +64,7 @@ view Option(stackup: Stackup, dimension: Dimension, basis: Basis) {
         </footer>
         if found.equal is some(equal) {
           <EqualOffer
+            now={dimension.part}
             found={equal}
             required={stackup.required}
             on.accept={bench.accept(dimension.id, equal.part)}
@@ -91,10 +92,11 @@ view FirstOffer(now: Part, found: Offer, required: Required) {
 }
 
 // This earns the same badge as the first offer, but its figures are its own.
-view EqualOffer(found: Offer, required: Required, on.accept) {
+view EqualOffer(now: Part, found: Offer, required: Required, on.accept) {
   <div class="equal">
     <p>"With an equal tolerance, the worst case is {range(found.answer.worst)} mm."</p>
     <p class="misfits">"Expected not to fit: " <b>{misfits(found.answer, required)}</b></p>
+    for caution in cautions(now, found.part) { <p class="caution">{caution}</p> }
     <button on.click={on.accept()}>"Or {callout(found.part)}"</button>
   </div>
 }

@@ -79,6 +79,17 @@ test "an equal tolerance isn't offered on the strength of another's estimate" {
   expect tab.texts(css(".statistical .misfits b")) == ["About 1 in 3,000", "About 1 in 740"]
 }
 
+test "an equal tolerance that reaches below zero has its own caution" {
+  tab = open_tab("/")
+  tab.type("Size of Fixture pocket", "44.15")
+  tab.type("Size of Ground shim", "0.05")
+  tab.type("Largest gap", "0.5")
+  tab.click("Solve Ground shim")
+  expect tab.texts(css(".equal button")) == ["Or 0.050 ±0.068"]
+  expect tab.texts(css(".equal .caution"))
+    == ["Its lower limit is below zero, which suits an offset but not a solid part."]
+}
+
 test "a new size is proposed in place of a negative tolerance" {
   tab = open_tab("/")
   tab.click("Solve Ground shim")
