@@ -42,7 +42,7 @@ fn icon(tab: BrowserTab, selector: Str) -> Text {
   tab.attribute(css("{selector} svg path"), "d") else panic("there's no icon")
 }
 
-test "only a guaranteed fit is green, and no two verdicts share an icon" {
+test "only a guaranteed fit is green or has the shield, and no two verdicts share an icon" {
   tab = open_tab("/")
   tab.resize(800, 800)
 
@@ -59,6 +59,9 @@ test "only a guaranteed fit is green, and no two verdicts share an icon" {
     expect tab.texts(css(".reminder, .verdict h2")) == [headline, headline]
     expect color(tab, ".verdict") == expected and color(tab, ".reminder") == expected
     seen.add(icon(tab, ".verdict"))
+
+    // This is how the outline of the shield begins.
+    expect icon(tab, ".verdict").starts_with("M20 13c0 5") == (expected == :green)
   }
 
   expect seen.size == cases.size
