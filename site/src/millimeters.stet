@@ -75,7 +75,6 @@ proof fn an_entry_reads_back(microns: Int) {
   claim text.size > 0 and (microns < 0 or text[0] is '0'..='9')
 
   prove every c in text.bytes { c is '0'..='9' | '.' | '-' }
-  prove text.size > 0
   prove text.trim() == text
   prove not text.is_blank()
   prove text.replace("−", "-") == text
