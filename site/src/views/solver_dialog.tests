@@ -147,3 +147,92 @@ test "when even the others' likely spread is too wide, nothing is offered" {
     .starts_with("The likely spread of the other parts takes up all 83 µm")
   expect tab.count(css(".option button")) == 0
 }
+
+// Opens the solver on a thin shim, which lies in a pocket with a block.
+fn solve_shim(
+  block: Str = "19.900",
+  shim: Str = "0.050",
+  tolerance: Str = "0.005",
+  largest_gap: Str = "0.300",
+) -> BrowserTab {
+  rows = [
+    Row { id: 0, name: "Pocket", direction: :opens, size: "20.000", over: "0.020", under: "0.020" },
+    Row { id: 1, name: "Block", size: block, over: "0.015", under: "0.015" },
+    Row { id: 2, name: "Shim", size: shim, over: tolerance, under: tolerance },
+  ]
+  tab = open_tab("/#{link.fragment_for(Sheet { rows, smallest_gap: "0.000", largest_gap })}")
+  tab.click("Solve Shim")
+  tab
+}
+
+fn buttons(tab: BrowserTab, basis: Basis) -> List<Text> { tab.texts(css(".{basis.name} button")) }
+
+fn badges(tab: BrowserTab, basis: Basis) -> List<Text> { tab.texts(css(".{basis.name} .promise")) }
+
+const stops_at_zero = "Its lower limit stops at zero."
+
+const too_short: List<Text> = [
+  "No tolerance would do",
+  "It would have to be shorter than nothing, or longer than 10 m. Check the sizes and directions.",
+]
+
+test "a solid part's offers stop at zero, and say so" {
+  tab = solve_shim()
+  expect buttons(tab, :worst_case) == ["Use 0.050 +0.015 −0.050", "Or 0.050 ±0.015"]
+  expect badges(tab, :worst_case) == ["Guaranteed to fit"]
+  expect tab.texts(css(".worst_case .worst .bar span")) == ["0.000", "0.135"]
+  expect buttons(tab, :statistical) == ["Use 0.050 +0.043 −0.050", "Or 0.050 ±0.043"]
+  expect badges(tab, :statistical) == ["Likely to fit, but not guaranteed"]
+  expect tab.texts(css(".statistical .worst .bar span")) == ["−0.028", "0.135"]
+  expect tab.texts(css(".statistical .likely .bar span")) == ["0.000", "0.107"]
+  expect tab.texts(css(".option > .caution")) == [stops_at_zero, stops_at_zero]
+  expect tab.texts(css(".equal .caution")) == []
+}
+
+test "a size that's outside the band from zero up becomes its middle, rounded down" {
+  tab = solve_shim(block: "19.920")
+  expect buttons(tab, :worst_case) == ["Use 0.022 +0.023 −0.022"]
+  expect badges(tab, :worst_case) == ["Guaranteed to fit"]
+  expect tab.texts(css(".worst_case .caution"))
+    == ["The size has to change from 0.050, where no tolerance would fit.", stops_at_zero]
+  expect buttons(tab, :statistical) == ["Use 0.050 +0.022 −0.050", "Or 0.050 ±0.016"]
+}
+
+test "a solid part's equal tolerance is at most its size, and may then earn a badge of its own" {
+  tab = solve_shim(shim: "0.010")
+  expect buttons(tab, :worst_case) == ["Use 0.010 +0.055 −0.010", "Or 0.010 ±0.010"]
+  expect badges(tab, :worst_case) == ["Guaranteed to fit"]
+  expect buttons(tab, :statistical) == ["Use 0.010 +0.083 −0.010", "Or 0.010 ±0.010"]
+  expect badges(tab, :statistical) == ["Likely to fit, but not guaranteed", "Guaranteed to fit"]
+  expect tab.texts(css(".equal .promise.tone-guaranteed")) == ["Guaranteed to fit"]
+  expect tab.texts(css(".equal .caution")) == [stops_at_zero, stops_at_zero]
+  tab.click(css(".statistical .equal button"))
+  expect headline(tab) == "Guaranteed to fit" and tab.is_visible("0.045 to 0.135")
+}
+
+test "an offset's offers may go below zero" {
+  tab = solve_shim(shim: "0.000", tolerance: "0.010")
+  expect buttons(tab, :worst_case) == ["Use 0.000 +0.065 −0.165", "Or 0.000 ±0.065"]
+  expect buttons(tab, :statistical) == ["Use 0.000 +0.097 −0.197", "Or 0.000 ±0.096"]
+  below_zero: Text = "Its lower limit is below zero, which suits an offset but not a solid part."
+  expect tab.texts(css(".caution")) == List.filled(4, below_zero)
+}
+
+test "a solid part gets no offer where only a band that goes below zero would fit" {
+  tab = solve_shim(block: "19.980")
+  expect offer(tab, :worst_case) == too_short and offer(tab, :statistical) == too_short
+  expect tab.count(css(".option button")) == 0
+}
+
+test "the likely spread may leave a solid part a few microns where the worst case leaves none" {
+  tab = solve_shim(block: "19.970")
+  expect offer(tab, :worst_case) == too_short
+  expect buttons(tab, :statistical) == ["Use 0.004 +0.005 −0.004"]
+}
+
+test "only an offer that would go below zero is stopped" {
+  tab = solve_shim(largest_gap: "0.110")
+  expect offer(tab, :worst_case)[0] == "0.050 +0.015 −0.025"
+  expect tab.texts(css(".worst_case .caution")) == []
+  expect offer(tab, :statistical)[0] == "0.050 +0.043 −0.050"
+}
