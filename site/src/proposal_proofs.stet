@@ -67,6 +67,23 @@ pub proof fn a_guaranteed_offer_fits_every_build(
   fit.the_headline_is_true_of_every_build(after.parts(), sizes, before.required)
 }
 
+// The harm to rule out: a row can only be made at real sizes, someone takes either button, and its
+// drawing then allows a part that's shorter than nothing.
+pub proof fn no_offer_lets_a_solid_part_be_shorter_than_nothing(
+  before: Stackup,
+  dimension: Dimension,
+  basis: Basis,
+  found: Proposal,
+  taken: Part,
+  made_at: Int,
+) {
+  require before.dimensions.has(dimension) and dimension.part.size - dimension.part.under >= 0
+  require identical(solve(before, dimension, basis), :proposed(found))
+  require taken == found.first.part or found.equal?.part == taken
+  require taken.size - taken.under <= made_at <= taken.size + taken.over
+  claim made_at >= 0
+}
+
 // If any part in that row would fit, there's a proposal, and its limits take in that part's. So the
 // dialog never says that no tolerance would do, or that the size has to change, unless it's so.
 pub proof fn no_wider_part_would_fit(
