@@ -58,7 +58,10 @@ fn take_offer(tab: BrowserTab, edit model: Model, at: Int, is_guaranteed: Bool, 
     return
   }
 
-  badge = tab.texts(css("{option} .promise"))
+  // A button goes by the nearest badge above it.
+  badges = tab.texts(css("{option} .promise"))
+  badge = badges[if is_equal { badges.size - 1 } else { 0 }]
+  expect badges.count(it => it == badge) == 1
   tab.click(css("{option} button", text: label))
   numbers = label.words().list()[1..].map(word => {
     word.bytes.filter(byte => byte.is_digit()).utf8_lossy().to_int()
@@ -67,8 +70,8 @@ fn take_offer(tab: BrowserTab, edit model: Model, at: Int, is_guaranteed: Bool, 
 
   edit piece = model.pieces[at]
   (piece.size, piece.over, piece.under) = (numbers[0], numbers[1], numbers[numbers.size - 1])
-  expect badge == [model.headline()]
-  expect badge[0] == "Guaranteed to fit" or (not is_guaranteed and badge[0].starts_with("Likely"))
+  expect badge == model.headline()
+  expect badge == "Guaranteed to fit" or (not is_guaranteed and badge.starts_with("Likely"))
 }
 
 fn take_step(tab: BrowserTab, edit model: Model, step: Step, edit dice: random.Rng) {

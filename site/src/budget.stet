@@ -1,5 +1,5 @@
 // What the rest of a chain leaves for one of its parts.
-import ./chain { Chain, Length, Limits, Part, worst_case }
+import ./chain { Chain, Direction, Length, Limits, Part, worst_case }
 import ./fit { Required, Verdict, verdict }
 import ./spread { spread_is_within, squared_spread }
 
@@ -62,6 +62,35 @@ pub fn Budget.widest_effects(self, basis: Basis) -> Limits? {
   Limits { low: (@twice_ideal - band) / 2, high: (@twice_ideal + band) / 2 }
 }
 
+// Twice the size that would center the gap, for a part that faces this way.
+pub fn Budget.twice_ideal_size(self, direction: Direction) -> Int {
+  if direction == :opens { @twice_ideal } else { -@twice_ideal }
+}
+
+// The widest band that fits if it starts at a size of zero. It's for a part whose centered band
+// would go below zero, so this one's middle is at or above the ideal size.
+pub fn Budget.widest_band_from_zero(self, direction: Direction, basis: Basis) -> Length? {
+  proved require @twice_ideal_size(direction) <= @room
+  claim every band: Size {
+    if band >= @twice_ideal_size(direction) {
+      @allows_sizes(direction, 0, band, basis) == (result is some(widest) and band <= widest)
+    }
+  }
+
+  // Each micron of band also moves its middle, which leaves `reach - band` of room.
+  reach = @room + @twice_ideal_size(direction)
+  if reach < 0 { return none }
+  match basis {
+    :worst_case if reach >= @used => (reach - @used) / 2
+    :statistical if reach * reach >= @used_squared => if reach == 0 {
+      0
+    } else {
+      (reach * reach - @used_squared) / (2 * reach)
+    }
+    else => none
+  }
+}
+
 // Each half micron that the gap is off center costs a micron of room.
 spec fn Budget.room_at(self, twice_middle: Int) -> Int {
   @room - max(twice_middle - @twice_ideal, @twice_ideal - twice_middle)
@@ -75,6 +104,16 @@ pub spec fn Budget.allows(self, twice_middle: Int, band: Int, basis: Basis) -> B
   }
 }
 
+pub spec fn Budget.allows_sizes(
+  self,
+  direction: Direction,
+  low: Int,
+  high: Int,
+  basis: Basis,
+) -> Bool {
+  @allows(if direction == :opens { low + high } else { -(low + high) }, high - low, basis)
+}
+
 pub spec fn Budget.allows_part(self, part: Part, basis: Basis) -> Bool {
   @allows(part.least_effect() + part.most_effect(), part.band(), basis)
 }
@@ -85,6 +124,62 @@ pub proof fn centering_never_hurts(budget: Budget, twice_middle: Int, band: Int,
 
   spec offset = max(twice_middle - budget.twice_ideal, budget.twice_ideal - twice_middle)
   claim budget.allows(budget.twice_ideal, band + offset, basis)
+}
+
+// Whether the widest band of all has a lower limit below zero.
+pub spec fn Budget.goes_below_zero(self, direction: Direction, basis: Basis) -> Bool {
+  @widest_effects(basis) is some(best) and best.width() > @twice_ideal_size(direction)
+}
+
+pub proof fn the_band_from_zero_fits(budget: Budget, direction: Direction, basis: Basis) {
+  require budget.goes_below_zero(direction, basis)
+
+  spec centered = budget.twice_ideal_size(direction)
+  claim if budget.widest_band_from_zero(direction, basis) is some(band) {
+    band >= centered and budget.allows_sizes(direction, 0, band, basis)
+  } else {
+    centered < 0
+  }
+
+  // A centered band that starts at zero is narrower than the widest of all.
+  prove centered < 0 or budget.allows_sizes(direction, 0, centered, basis)
+}
+
+// A band gains nothing by starting above zero, since a lower start brings it nearer the center.
+pub proof fn the_band_from_zero_takes_in_any_other(
+  budget: Budget,
+  direction: Direction,
+  low: Size,
+  high: Size,
+  basis: Basis,
+) {
+  require budget.goes_below_zero(direction, basis)
+  require low <= high and budget.allows_sizes(direction, low, high, basis)
+  claim budget.widest_band_from_zero(direction, basis) is some(band) and high <= band
+
+  the_band_from_zero_fits(budget, direction, basis)
+  if high < budget.twice_ideal_size(direction) { return }
+  if direction == :opens {
+    room_gained_can_be_spent(budget, low + high, high - low, high, high, basis)
+  } else {
+    room_gained_can_be_spent(budget, -(low + high), high - low, -high, high, basis)
+  }
+}
+
+// A band that moves toward the center may grow by as much room as that gains.
+proof fn room_gained_can_be_spent(
+  budget: Budget,
+  twice_middle: Int,
+  band: Int,
+  moved_to: Int,
+  wider: Int,
+  basis: Basis,
+) {
+  require 0 <= band <= wider and budget.allows(twice_middle, band, basis)
+  require wider - band == budget.room_at(moved_to) - budget.room_at(twice_middle)
+  claim budget.allows(moved_to, wider, basis)
+
+  prove band <= budget.room_at(twice_middle)
 }
 
 // Whether `whole` is the other parts and this one, in any order.

@@ -36,6 +36,9 @@ pub fn Limits.is_within(self, outer: Limits) -> Bool { outer.low <= @low and @hi
 // The width of the part's tolerance band.
 pub fn Part.band(self) -> Int { @over + @under }
 
+// A solid part can't be shorter than nothing. Any other is an offset, such as runout of 0 ±0.010.
+pub fn Part.is_solid(self) -> Bool { @under <= @size }
+
 // What the part adds to the gap when it's made at this size.
 pub fn Part.effect(self, size: Int) -> Int {
   if @direction == :opens { size } else { -size }

@@ -93,6 +93,10 @@ pub fn cautions(now: Part, proposed: Part) -> List<Text> {
     found.push("That leaves no tolerance at all, which no shop can hold.")
   }
 
+  if now.is_solid() and proposed.under == proposed.size {
+    found.push("Its lower limit stops at zero.")
+  }
+
   if proposed.under > proposed.size {
     found.push("Its lower limit is below zero, which suits an offset but not a solid part.")
   }

@@ -2,9 +2,15 @@ import ./examples
 import ./samples { closing }
 
 test "a proposal that can't really be made comes with a caution" {
-  expect cautions(closing(100, 5, 5), closing(100, 0, 100)) == []
+  expect cautions(closing(100, 5, 5), closing(100, 0, 99)) == []
   expect cautions(closing(100, 5, 5), closing(100, 0, 0))[0].contains("no tolerance at all")
   expect cautions(closing(100, 5, 5), closing(100, 0, 101))[0].contains("below zero")
+}
+
+test "only a solid part is said to stop at zero" {
+  expect cautions(closing(100, 5, each(5, 100)), closing(100, 0, 100))
+    == ["Its lower limit stops at zero."]
+  expect cautions(closing(100, 5, 101), closing(100, 0, 100)) == []
 }
 
 test "a band that only shifts is as wide as before" {

@@ -5,7 +5,7 @@ import ./chain { Part, is_build, measured_gap }
 import ./fit
 import ./proposal { Proposal, solve }
 import ./sheet { Sheet }
-import ./solver_proofs
+import ./solver_proofs { may_replace }
 import ./stackup { Dimension, Stackup, read }
 
 // The badge, the chart and the estimate of misfits are all drawn from the first offer's answer.
@@ -54,7 +54,9 @@ pub proof fn a_guaranteed_offer_fits_every_build(
 ) {
   require read(sheet) == before and before.dimensions.has(dimension)
   require identical(solve(before, dimension, basis), :proposed(found))
-  require basis == :worst_case or found.first.answer.verdict == :guaranteed
+  require basis == :worst_case
+    or found.first.answer.verdict == :guaranteed
+    or (found.equal is some(equal) and equal.part == taken and equal.answer.verdict == :guaranteed)
   require taken == found.first.part or found.equal?.part == taken
   require read(sheet.with_part(dimension.id, taken)) == after and is_build(after.parts(), sizes)
   claim before.required.low <= measured_gap(after.parts(), sizes) <= before.required.high
@@ -84,8 +86,9 @@ pub proof fn no_offer_lets_a_solid_part_be_shorter_than_nothing(
   claim made_at >= 0
 }
 
-// If any part in that row would fit, there's a proposal, and its limits take in that part's. So the
-// dialog never says that no tolerance would do, or that the size has to change, unless it's so.
+// If any part that's allowed in that row would fit, there's a proposal, and its limits take in that
+// part's. So the dialog never says that no tolerance would do, or that the size has to change,
+// unless it's so.
 pub proof fn no_wider_part_would_fit(
   sheet: Sheet,
   before: Stackup,
@@ -95,7 +98,7 @@ pub proof fn no_wider_part_would_fit(
   after: Stackup,
 ) {
   require read(sheet) == before and before.dimensions.has(dimension)
-  require rival.direction == dimension.part.direction
+  require may_replace(rival, dimension.part)
   require read(sheet.with_part(dimension.id, rival)) == after
     and basis.accepts(after.answer().verdict)
   claim solve(before, dimension, basis) is :proposed(found)
@@ -115,7 +118,7 @@ pub proof fn no_wider_part_would_fit(
   )
 }
 
-// The "Or ±" offer stands under the proposal's badge, so it has to earn the same one.
+// The "Or ±" offer earns the proposal's badge, or a guarantee where it has stopped at zero.
 pub proof fn the_equal_offer_earns_the_badge(
   sheet: Sheet,
   before: Stackup,
@@ -129,7 +132,10 @@ pub proof fn the_equal_offer_earns_the_badge(
     and found.equal?.part == equal
   claim equal.over > 0 and equal == Part { ..dimension.part, over: equal.over, under: equal.over }
   claim read(sheet.with_part(dimension.id, equal)) is some(after)
-    and after.answer().verdict == found.first.answer.verdict
+    and (after.answer().verdict == found.first.answer.verdict
+      or (dimension.part.is_solid()
+        and equal.under == equal.size
+        and after.answer().verdict == :guaranteed))
 
   // Whichever button is pressed, the sheet gets the figures that were shown with it.
   claim read(sheet.with_part(dimension.id, equal)) is some(after)
@@ -152,7 +158,7 @@ pub proof fn the_equal_offer_earns_the_badge(
   )
 }
 
-// If any ± tolerance would fit at the present size, then one that's at least as wide is offered.
+// If an allowed ± tolerance would fit at the present size, one that's at least as wide is offered.
 pub proof fn no_wider_equal_would_fit(
   sheet: Sheet,
   before: Stackup,
@@ -163,6 +169,7 @@ pub proof fn no_wider_equal_would_fit(
 ) {
   require read(sheet) == before and before.dimensions.has(dimension)
   require rival.over > 0 and rival == Part { ..dimension.part, over: rival.over, under: rival.over }
+  require may_replace(rival, dimension.part)
   require read(sheet.with_part(dimension.id, rival)) == after
     and basis.accepts(after.answer().verdict)
   claim solve(before, dimension, basis) is :proposed(found)

@@ -9,7 +9,7 @@ import ./fit { Required }
 pub type Solution = found(Part) | no_room | out_of_reach
 
 // The widest tolerance for a part, which may be unequal. Its nominal size is kept unless
-// that would take a negative tolerance.
+// that would take a negative tolerance. A solid part's lower limit stops at zero.
 pub fn widest(others: Chain, part: Part, required: Required, basis: Basis) -> Solution {
   claim never panics
 
@@ -22,7 +22,11 @@ pub fn widest(others: Chain, part: Part, required: Required, basis: Basis) -> So
   }
 
   if sizes.high < 0 or sizes.low > longest { return :out_of_reach }
-  :found(spanning(part, sizes))
+  if sizes.low >= 0 or not part.is_solid() { return :found(spanning(part, sizes)) }
+
+  // Just cutting the band off at zero would move its middle, and the likely spread with it.
+  band = budget.widest_band_from_zero(part.direction, basis) else return :out_of_reach
+  :found(spanning(part, Limits { low: 0, high: band }))
 }
 
 // The part, drawn again so that it may be made at exactly these sizes.
@@ -38,5 +42,6 @@ pub fn widest_equal(others: Chain, part: Part, required: Required, basis: Basis)
 
   budget = budget_for(others, required)
   band = try budget.widest_band(2 * part.nominal_effect(), basis)
-  Part { ..part, over: band / 2, under: band / 2 }
+  tolerance = if part.is_solid() { min(band / 2, part.size) } else { band / 2 }
+  Part { ..part, over: tolerance, under: tolerance }
 }

@@ -1,3 +1,4 @@
+import ./chain { Direction }
 import ./fit { verdict }
 import ./samples { closing, fixture, opening }
 
@@ -71,4 +72,72 @@ test "the solver agrees with trial and error" (
   solution = widest(others, closing(100, 3, 3), required, basis)
   band = if solution is :found(part) { some(part.band()) } else { none }
   expect band == widest_band_by_trial(others, required, basis)
+}
+
+// Every pair of limits near zero that a part could have, and that fits.
+fn limits_by_trial(
+  others: [Part],
+  direction: Direction,
+  required: Required,
+  basis: Basis,
+) -> List<Limits> {
+  var fitting = List<Limits>()
+  for high in 0..=40 {
+    for band in 0..=required.high - required.low {
+      rival = Part { direction, size: high, over: 0, under: band }
+      if basis.accepts(verdict(others + [rival], required)) {
+        fitting.push(Limits { low: high - band, high })
+      }
+    }
+  }
+
+  fitting
+}
+
+test "near zero, the solver agrees with trial and error for solid parts and for offsets" (
+  a: Small,
+  b: Small,
+  low: Small,
+  room: Small,
+  size: Small,
+  under: Small,
+  direction: Direction,
+  basis: Basis,
+) {
+  others: Chain = [opening(58, a, 0), closing(50, b, 0)]
+  required = Required { low, high: low + 2 * room + a % 2 }
+  part = Part { direction, size, over: 1, under }
+  allowed = limits_by_trial(others, direction, required, basis)
+    .filter(it => it.low >= 0 or size - under < 0)
+
+  solution = widest(others, part, required, basis)
+  if allowed.max_by(it => it.width()) is some(best) {
+    kept = if best.has(size) { size } else { max(0, (best.low + best.high).floor_div(2)) }
+    expect solution
+      == :found(Part { direction, size: kept, over: best.high - kept, under: kept - best.low })
+  } else {
+    expect solution is not :found(_)
+  }
+
+  equal = allowed.filter(it => it.low + it.high == 2 * size).map(it => it.high - size).max()
+  expect widest_equal(others, part, required, basis)
+    == equal.map(it => Part { ..part, over: it, under: it })
+}
+
+test "a solid part may be left a size of exactly nothing" {
+  required = Required { low: 1_000, high: 1_100 }
+  expect widest(
+    [opening(1_000, 0, 0)],
+    closing(50, 5, 5),
+    required,
+    each(Basis.worst_case, :statistical),
+  ) == :found(closing(0, 0, 0))
+}
+
+test "a solid part stops at zero in the widest gap that can be required" {
+  required = Required { low: -5_000_000, high: 5_000_000 }
+
+  // That leaves 5.8 m of room, and 5.8² is 4² + 4.2².
+  expect widest([closing(0, 2_000_000, 2_000_000)], opening(50, 5, 5), required, :statistical)
+    == :found(opening(50, 4_199_950, 50))
 }

@@ -2,6 +2,7 @@
 // the other parts with the proposal, or a rival to it, in any order.
 import ./budget {
   Basis, Budget, budget_agrees_with_verdict, budget_for, centering_never_hurts, is_joined,
+  the_band_from_zero_fits, the_band_from_zero_takes_in_any_other,
 }
 import ./chain { Chain, Part }
 import ./fit { Required, verdict }
@@ -22,10 +23,20 @@ pub proof fn the_widest_fits(
   claim basis.accepts(verdict(whole, required))
 
   budget_agrees_with_verdict(others, best, whole, required)
+  spec budget = budget_for(others, required)
+  if budget.goes_below_zero(part.direction, basis) {
+    the_band_from_zero_fits(budget, part.direction, basis)
+  }
 }
 
-// Any part that fits lies inside the proposal's limits, so none has a wider band, and the solver
-// gives up only when no part at all would fit.
+// Only a row whose lower limit is below zero already may be given such a limit.
+pub spec fn may_replace(rival: Part, part: Part) -> Bool {
+  rival.direction == part.direction
+    and (rival.size - rival.under >= 0 or part.size - part.under < 0)
+}
+
+// Any allowed part that fits lies inside the proposal's limits, so none has a wider band, and the
+// solver gives up only when none at all would fit.
 pub proof fn nothing_wider_fits(
   others: Chain,
   part: Part,
@@ -34,7 +45,7 @@ pub proof fn nothing_wider_fits(
   required: Required,
   basis: Basis,
 ) {
-  require is_joined(others, rival, whole) and rival.direction == part.direction
+  require is_joined(others, rival, whole) and may_replace(rival, part)
   require basis.accepts(verdict(whole, required))
   claim widest(others, part, required, basis) is :found(best)
     and best.size - best.under <= rival.size - rival.under
@@ -42,12 +53,17 @@ pub proof fn nothing_wider_fits(
     and (if rival.size == part.size { best.size == part.size })
 
   budget_agrees_with_verdict(others, rival, whole, required)
-  centering_never_hurts(
-    budget_for(others, required),
-    rival.least_effect() + rival.most_effect(),
-    rival.band(),
-    basis,
-  )
+  spec budget = budget_for(others, required)
+  centering_never_hurts(budget, rival.least_effect() + rival.most_effect(), rival.band(), basis)
+  if part.is_solid() and budget.goes_below_zero(part.direction, basis) {
+    the_band_from_zero_takes_in_any_other(
+      budget,
+      part.direction,
+      rival.size - rival.under,
+      rival.size + rival.over,
+      basis,
+    )
+  }
 }
 
 pub proof fn the_widest_equal_fits(
@@ -74,7 +90,7 @@ pub proof fn no_wider_equal_fits(
   required: Required,
   basis: Basis,
 ) {
-  require is_joined(others, rival, whole)
+  require is_joined(others, rival, whole) and may_replace(rival, part)
   require rival == Part { ..part, over: rival.over, under: rival.over }
   require basis.accepts(verdict(whole, required))
   claim widest_equal(others, part, required, basis) is some(best) and rival.over <= best.over
@@ -83,6 +99,7 @@ pub proof fn no_wider_equal_fits(
 }
 
 // Even where only a statistical fit was asked for, one offer is guaranteed only if the other is.
+// The exception is an equal offer that stops at zero, which may be guaranteed alone.
 pub proof fn both_offers_get_one_verdict(
   others: Chain,
   part: Part,
@@ -97,6 +114,9 @@ pub proof fn both_offers_get_one_verdict(
   require widest(others, part, required, basis) == :found(best)
   require widest_equal(others, part, required, basis) == equal and equal.over > 0
   claim verdict(with_equal, required) == verdict(with_best, required)
+    or (part.is_solid()
+      and equal.under == equal.size
+      and verdict(with_equal, required) == :guaranteed)
 
   the_widest_fits(others, part, best, with_best, required, basis)
   the_widest_equal_fits(others, part, equal, with_equal, required, basis)
@@ -108,6 +128,7 @@ pub proof fn both_offers_get_one_verdict(
   budget_agrees_with_verdict(others, equal, with_equal, required)
   spec budget = budget_for(others, required)
   if not budget.allows_part(equal, :worst_case) { return }
+  if part.is_solid() and equal.under == equal.size { return }
 
   // The other way about, the rest of the chain must vary so little that statistics gain nothing.
   spread.squares_are_within_the_width(others)

@@ -4,7 +4,7 @@ import widgets/dialog
 import ../bench
 import ../budget { Basis }
 import ../chain { Part }
-import ../fit { Required }
+import ../fit { Required, Verdict }
 import ../proposal { Offer, band_change, callout, cautions, solve }
 import ../sheet { letter }
 import ../stackup { Dimension, Stackup }
@@ -66,6 +66,7 @@ view Option(stackup: Stackup, dimension: Dimension, basis: Basis) {
           <EqualOffer
             now={dimension.part}
             found={equal}
+            verdict_above={found.first.answer.verdict}
             required={stackup.required}
             on.accept={bench.accept(dimension.id, equal.part)}
           />
@@ -81,19 +82,22 @@ view Option(stackup: Stackup, dimension: Dimension, basis: Basis) {
 
 // The badge is the verdict on the chain with this part in it, whichever basis found the part.
 view FirstOffer(now: Part, found: Offer, required: Required) {
-  verdict = found.answer.verdict
-
   <p class="callout">{callout(found.part)}</p>
   <p class="change">{band_change(now, found.part)}</p>
-  <p class="promise tone-{verdict.name}"><VerdictIcon verdict={verdict}/>{verdict.headline}</p>
+  <Badge verdict={found.answer.verdict}/>
   <GapChart answer={found.answer} required={required.limits()}/>
   <p class="misfits">"Expected not to fit: " <b>{misfits(found.answer, required)}</b></p>
   for caution in cautions(now, found.part) { <p class="caution">{caution}</p> }
 }
 
-// This earns the same badge as the first offer, but its figures are its own.
-view EqualOffer(now: Part, found: Offer, required: Required, on.accept) {
+view Badge(verdict: Verdict) {
+  <p class="promise tone-{verdict.name}"><VerdictIcon verdict={verdict}/>{verdict.headline}</p>
+}
+
+// Its figures are its own, and it shares the first offer's badge unless it earns another.
+view EqualOffer(now: Part, found: Offer, verdict_above: Verdict, required: Required, on.accept) {
   <div class="equal">
+    if found.answer.verdict != verdict_above { <Badge verdict={found.answer.verdict}/> }
     <p>"With an equal tolerance, the worst case is {range(found.answer.worst)} mm."</p>
     <p class="misfits">"Expected not to fit: " <b>{misfits(found.answer, required)}</b></p>
     for caution in cautions(now, found.part) { <p class="caution">{caution}</p> }

@@ -79,10 +79,11 @@ test "an equal tolerance isn't offered on the strength of another's estimate" {
   expect tab.texts(css(".statistical .misfits b")) == ["About 1 in 3,000", "About 1 in 740"]
 }
 
-test "an equal tolerance that reaches below zero has its own caution" {
+test "an offset's equal tolerance that reaches below zero has its own caution" {
   tab = open_tab("/")
   tab.type("Size of Fixture pocket", "44.15")
   tab.type("Size of Ground shim", "0.05")
+  tab.type("Under of Ground shim", "0.051")
   tab.type("Largest gap", "0.5")
   tab.click("Solve Ground shim")
   expect tab.texts(css(".equal button")) == ["Or 0.050 ±0.068"]
