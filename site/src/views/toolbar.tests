@@ -1,4 +1,6 @@
 import test_tabs { BrowserTab, TabStorageArea, css, open_blank_tab, open_tab, role }
+import ../link
+import ../sheet { Sheet }
 
 with test_tabs
 
@@ -93,6 +95,58 @@ test "deleting asks first, and the last one leaves an empty sheet" {
     tab.click("Delete")
     expect listed(tab) == [left]
   }
+}
+
+fn follow_link(tab: BrowserTab, shared: Sheet) { tab.visit("/#{link.fragment_for(shared)}") }
+
+test "two stack-ups with one title are numbered, in the menu and before deleting" {
+  (mine, theirs) =
+    (Sheet { title: "Knee fixture" }, Sheet { title: "Knee fixture", largest_gap: "0.300" })
+  tab = open_tab("/")
+  for shared in [mine, theirs] { follow_link(tab, shared) }
+  expect listed(tab) == ["Implant test fixture", "Knee fixture", "Knee fixture (2)"]
+  expect tab.value("Title") == "Knee fixture"
+  tab.click("Copy link")
+  expect (tab.copied() else "").ends_with("#{link.fragment_for(theirs)}")
+  choose(tab, "Delete this one…")
+  expect tab.is_visible("Delete “Knee fixture (2)”?")
+  tab.click("Cancel")
+  follow_link(tab, theirs)
+  expect listed(tab)[1..] == ["Knee fixture", "Knee fixture (2)"]
+
+  choose(tab, "New stack-up")
+  tab.type("Title", "Knee fixture (2)")
+  expect listed(tab)[1..] == ["Knee fixture", "Knee fixture (3)", "Knee fixture (2)"]
+  choose(tab, "Knee fixture (3)")
+  expect tab.value("Largest gap") == "0.300"
+  choose(tab, "Delete this one…")
+  expect tab.is_visible("Delete “Knee fixture (3)”?")
+  tab.click("Delete")
+  expect listed(tab)[1..] == ["Knee fixture", "Knee fixture (2)"]
+  choose(tab, "Knee fixture")
+  expect tab.value("Largest gap") == ""
+}
+
+test "untitled stack-ups are numbered too, whichever tab starts them" {
+  (first, second) = (open_tab("/"), open_tab("/"))
+  choose(first, "New stack-up")
+  choose(second, "New stack-up")
+  expect listed(first)[1..] == ["Untitled stack-up", "Untitled stack-up (2)"]
+}
+
+test "a long title's number isn't cut off, even on a phone" {
+  title = each("Hip stem fatigue fixture, ", "Hip_stem_fatigue_fixture_").repeat(4) + "C"
+  tab = open_tab("/")
+  tab.resize(360, 740)
+  tab.type("Title", title)
+  choose(tab, "New stack-up")
+  tab.type("Title", title)
+  tab.click("Stack-ups")
+  expect not tab.overflows_horizontally(css("[role=menu], [role=menuitemradio]"))
+  line = tab.bounding_box("{title} (2)")
+  expect line.x >= 0.0 and line.x + line.width <= 360.0
+  tab.click("Delete this one…")
+  expect tab.is_visible("Delete “{title} (2)”?") and not tab.overflows_horizontally(css("dialog"))
 }
 
 test "two tabs can work on two stack-ups without losing either's changes" {
