@@ -1,6 +1,9 @@
+import json
+import random
 import test_tabs { BrowserTab, TabStorageArea, css, open_blank_tab, open_tab, role }
 import ../link
 import ../sheet { Sheet }
+import ../shelf { Shelf }
 
 with test_tabs
 
@@ -132,6 +135,41 @@ test "untitled stack-ups are numbered too, whichever tab starts them" {
   choose(first, "New stack-up")
   choose(second, "New stack-up")
   expect listed(first)[1..] == ["Untitled stack-up", "Untitled stack-up (2)"]
+}
+
+// The owner's rule, the slow way, for names as they read.
+fn numbered(names: [Text]) -> List<Text> {
+  List.filled_by(names.size, at => {
+    free = List.filled_by(names.size, i => "{names[at]} ({i + 2})").filter(it => not names.has(it))
+    earlier = names[..at].count(it => it == names[at])
+    if earlier == 0 { names[at] } else { free[earlier - 1] }
+  })
+}
+
+test "whatever their titles, no two lines of the menu read alike" {
+  // Each title is given with how it reads in a browser.
+  titles = [
+    ("Jig", "Jig"),
+    (" Jig ", "Jig"),
+    ("jig", "jig"),
+    ("Jig (2)", "Jig (2)"),
+    ("Jig  (3)", "Jig (3)"),
+    ("Jig (2) (2)", "Jig (2) (2)"),
+    ("Jig B", "Jig B"),
+    ("Jig \t B", "Jig B"),
+    ("", "Untitled stack-up"),
+    ("Untitled stack-up", "Untitled stack-up"),
+  ]
+  var dice = random.new(each(1..=8))
+  drawn = List.filled_by(14, _ => titles[dice.below(titles.size)])
+  var shelf = Shelf(Sheet { title: drawn[0].0 })
+  for (title, _) in drawn[1..] { _ = shelf.add(Sheet { title }) }
+  tab = open_tab("/")
+  tab.store(:unsent, "stack-ups", json.encode(shelf))
+  tab.reload()
+  lines = listed(tab)
+  expect Set.of(lines).size == drawn.size
+  expect lines == numbered(drawn.map(it => "{it.1}"))
 }
 
 test "a long title's number isn't cut off, even on a phone" {
