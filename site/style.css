@@ -18,6 +18,9 @@
 
 html, body { background: var(--desk) }
 
+/* The question before deleting has a title in it, which may be one long word. */
+dialog h2 { overflow-wrap: anywhere }
+
 .tone-waiting { --tone: var(--muted-foreground); --wash: light-dark(#f1f4f8, #1c2634) }
 .tone-guaranteed { --tone: var(--good); --wash: light-dark(#dff6ea, #12302a) }
 .tone-likely { --tone: var(--caution); --wash: light-dark(#fff3d4, #332a17) }

@@ -4,6 +4,7 @@ import widgets/dialog
 import widgets/menus
 import ../bench
 import ../examples
+import ../listing
 import ../sharing
 import ../sheet { Sheet }
 
@@ -52,9 +53,13 @@ view StackupMenu() {
     view label() {
       <Icon name={icons.folder_open}/><span class="wide-only">"Stack-ups"</span>
     }
-    for entry in bench.entries {
-      <menus.RadioItem checked={entry.id == bench.current_id} on.click={bench.open(entry.id)}>
-        {entry.sheet.name()}
+    for line in listing.lines(bench.entries) {
+      <menus.RadioItem
+        class="stack-up"
+        checked={line.id == bench.current_id}
+        on.click={bench.open(line.id)}
+      >
+        {line.label}
       </menus.RadioItem>
     }
     <hr/>
@@ -74,7 +79,9 @@ action delete_current() {
   skip if running
 
   id = bench.current_id
-  question = "Delete “{bench.current.name()}”?"
+  line = listing.lines(bench.entries).first_where(it => it.id == id)
+    else panic("the open stack-up is on the shelf")
+  question = "Delete “{line.label}”?"
   if await dialog.confirm(
     question,
     detail: "This can't be undone.",

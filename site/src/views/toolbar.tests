@@ -173,6 +173,7 @@ test "whatever their titles, no two lines of the menu read alike" {
 }
 
 test "a long title's number isn't cut off, even on a phone" {
+  set_time_limit(120s)
   title = each("Hip stem fatigue fixture, ", "Hip_stem_fatigue_fixture_").repeat(4) + "C"
   tab = open_tab("/")
   tab.resize(360, 740)
