@@ -1,8 +1,9 @@
 // What goes on paper, and so into the design record.
+import random
 import test_tabs { BrowserTab, css, open_tab }
 import ./examples
 import ./link
-import ./sheet { Sheet }
+import ./sheet { Measure, Sheet }
 
 with test_tabs
 
@@ -35,4 +36,34 @@ test "a printed title never has the menu's number" {
   set_time_limit(120s)
   (title, shown) = each(("Implant test fixture", "Implant test fixture"), ("", "Untitled stack-up"))
   expect printed(Sheet { title }).texts(css(".printed-title")) == [shown]
+}
+
+// Some of these words are longer than a line.
+fn drawn_words(edit dice: random.Rng) -> Text {
+  List
+    .filled_by(5 + dice.below(10), _ => "W{dice.below(100)}".repeat(1 + dice.below(6).pow(2)))
+    .join(" ")
+}
+
+// A field cuts off what doesn't fit in it, so only the page's text counts here.
+test "whatever is typed is somewhere on the printout in full" {
+  set_time_limit(120s)
+  var dice = random.new(each(1..=3)), typed = copy examples.fixture
+  typed.title = drawn_words(edit dice)
+  (typed.smallest_gap, typed.largest_gap) = ("4999.998", "4999.999")
+  for edit row in typed.rows {
+    row.name = drawn_words(edit dice)
+    for measure in Measure.all { row.enter(measure, "{1000 + dice.below(9000)}.125") }
+  }
+
+  tab = printed(typed)
+  words = css(".top > *, .ranking .name")
+  expect tab.texts(words).has(typed.title)
+  expect tab.texts(css(".required .bar span")) == [typed.smallest_gap, typed.largest_gap]
+  for row in typed.rows {
+    expect tab.texts(words).has(row.name)
+    expect Measure.all.all(measure => tab.has_text(css(".blueprint"), row.entry(measure)))
+  }
+
+  expect not tab.overflows_horizontally(words) and not tab.overflows_horizontally(css("html"))
 }
