@@ -12,8 +12,9 @@ h1 {
   white-space: nowrap;
 }
 
-.title { flex: 1 1 12rem; width: 0; font-size: 1.05rem; font-weight: 600 }
+.title, .printed-title { flex: 1 1 12rem; width: 0; font-size: 1.05rem; font-weight: 600 }
 .title:not(:hover, :focus) { border-color: transparent; background: none; box-shadow: none }
+.printed-title { display: none; margin: 0; overflow-wrap: anywhere }
 
 main { display: grid; grid-template-columns: minmax(0, 3fr) minmax(0, 2fr); gap: 1rem }
 .side { display: flex; flex-direction: column; gap: 1rem }
@@ -37,4 +38,6 @@ main { display: grid; grid-template-columns: minmax(0, 3fr) minmax(0, 2fr); gap:
 
 @media print {
   .app { padding: 0; print-color-adjust: exact }
+  .title { display: none }
+  .printed-title { display: block }
 }

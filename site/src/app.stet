@@ -35,6 +35,8 @@ view Page() {
         value={bench.current.title}
         on.input={bench.set_title(value)}
       />
+      // A field has only one line, so this takes its place on paper.
+      <p class="printed-title">{bench.current.name()}</p>
       <Toolbar/>
     </header>
     <main>
