@@ -178,8 +178,6 @@ proof fn room_gained_can_be_spent(
   require 0 <= band <= wider and budget.allows(twice_middle, band, basis)
   require wider - band == budget.room_at(moved_to) - budget.room_at(twice_middle)
   claim budget.allows(moved_to, wider, basis)
-
-  prove band <= budget.room_at(twice_middle)
 }
 
 // Whether `whole` is the other parts and this one, in any order.
