@@ -16,7 +16,7 @@ h1 {
 .title:not(:hover, :focus) { border-color: transparent; background: none; box-shadow: none }
 .printed-title { display: none; margin: 0; overflow-wrap: anywhere }
 
-main { display: grid; grid-template-columns: minmax(0, 3fr) minmax(0, 2fr); gap: 1rem }
+main { display: grid; grid-template-columns: minmax(0, 5fr) minmax(0, 3fr); gap: 1rem }
 .side { display: flex; flex-direction: column; gap: 1rem }
 
 /* The answer stays in sight beside a long chain. */

@@ -147,6 +147,10 @@ pub fn flip(id: Id) {
   change(it => it.change_row(id, row => row.direction = row.direction.opposite()))
 }
 
+pub fn set_fixed(id: Id, is_fixed: Bool) {
+  change(it => it.change_row(id, row => row.is_fixed = is_fixed))
+}
+
 pub fn add_row() -> Id? {
   var id: Id? = none
   change(it => id = it.add_row())

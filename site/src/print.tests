@@ -2,7 +2,9 @@
 import random
 import test_tabs { BrowserTab, css, open_tab }
 import ./examples
+import ./fixed { fixed_parts }
 import ./link
+import ./samples
 import ./sheet { Measure, Sheet }
 
 with test_tabs
@@ -36,6 +38,17 @@ test "a printed title never has the menu's number" {
   set_time_limit(120s)
   (title, shown) = each(("Implant test fixture", "Implant test fixture"), ("", "Untitled stack-up"))
   expect printed(Sheet { title }).texts(css(".printed-title")) == [shown]
+}
+
+test "the printout shows which parts are fixed, under a heading" {
+  set_time_limit(120s)
+  tab = printed(samples.knee)
+  expect fixed_parts(tab) == ["Load cell", "Bearing"]
+  expect tab.texts(css(".headings .fixed")) == ["Fixed"]
+  heading = tab.bounding_box(css(".headings .fixed"))
+  marks = tab.bounding_boxes(css(".fixed input"))
+  expect marks.size == 6 and heading.x + heading.width <= F64(paper_width)
+  expect marks.all(it => heading.x <= it.x and it.x + it.width <= heading.x + heading.width)
 }
 
 // Some of these words are longer than a line.

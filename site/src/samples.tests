@@ -1,5 +1,6 @@
-// Parts for the tests to share.
+// Parts and sheets for the tests to share.
 import ./chain { Length, Part }
+import ./sheet { Row, Sheet }
 
 pub fn opening(size: Length, over: Length, under: Length) -> Part {
   Part { direction: :opens, size, over, under }
@@ -19,4 +20,19 @@ pub fn fixture() -> List<Part> {
     closing(8_000, 10, 10),
     closing(3_900, 5, 5),
   ]
+}
+
+// Its load cell and its bearing are bought.
+pub const knee = Sheet {
+  title: "Knee fixture",
+  smallest_gap: "0.050",
+  largest_gap: "0.300",
+  rows: [
+    Row { id: 0, name: "Pocket", direction: :opens, size: "62.000", over: "0.100", under: "0.000" },
+    Row { id: 1, name: "Base plate", size: "12.700", over: "0.025", under: "0.025" },
+    Row { id: 2, name: "Load cell", size: "19.050", over: "0.050", under: "0.050", is_fixed: true },
+    Row { id: 3, name: "Holder", size: "9.525", over: "0.025", under: "0.025" },
+    Row { id: 4, name: "Bearing", size: "15.000", over: "0.000", under: "0.120", is_fixed: true },
+    Row { id: 5, name: "Shim", size: "5.600", over: "0.020", under: "0.020" },
+  ],
 }

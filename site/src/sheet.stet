@@ -16,6 +16,8 @@ pub data Row is Json {
   size: Text = "",
   over: Text = "",
   under: Text = "",
+  // A fixed part is bought or already made, so sharing the tolerance leaves it alone.
+  is_fixed: Bool = false,
 }
 
 pub type Rows = List<Row> where it.size <= most_parts and has_distinct_ids(it)
@@ -99,6 +101,7 @@ pub fn Row.part(self) -> Part? {
 
 pub fn Row.set_part(edit self, part: Part) {
   claim @part() == part and @id == old @id and @name == old @name
+  claim @is_fixed == old @is_fixed
 
   // The row holds text, so each of the three numbers has to survive being written out.
   proof millimeters.a_length_reads_back(part.size)
@@ -188,7 +191,10 @@ pub fn Sheet.with_part(self, id: Id, part: Part) -> Sheet {
     if row.id != id {
       changed == row
     } else {
-      changed.part() == part and changed.id == id and changed.name == row.name
+      changed.part() == part
+        and changed.id == id
+        and changed.name == row.name
+        and changed.is_fixed == row.is_fixed
     }
   }
 
@@ -233,6 +239,7 @@ pub spec fn Row.is_tidied_from(self, typed: Row) -> Bool {
   @id == typed.id
     and @name == typed.name
     and @direction == typed.direction
+    and @is_fixed == typed.is_fixed
     and every measure: Measure {
       @length(measure) == typed.length(measure)
         and is_respelled(@entry(measure), typed.entry(measure), typed.length(measure))

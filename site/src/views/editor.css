@@ -3,7 +3,7 @@
 .fields {
   display: grid;
   flex: 1;
-  grid-template-columns: minmax(0, 1fr) 5.6rem 6.1rem 5.1rem 5.1rem 5.9rem;
+  grid-template-columns: minmax(0, 1fr) 5.6rem 6.1rem 5.1rem 5.1rem 2.3rem 5.7rem;
   align-items: center;
   gap: 0 0.4rem;
   min-width: 0;
@@ -17,7 +17,7 @@
 .rows { gap: 0; min-height: 0 }
 .rows > :global(li) { padding: 0.2rem 0; border: 0; background: var(--paper); box-shadow: none }
 
-input { width: 100%; min-width: 0; height: 2.1rem; min-height: 0; padding: 0 0.5rem }
+input:not([type="checkbox"]) { width: 100%; min-width: 0; height: 2.1rem; min-height: 0; padding: 0 0.5rem }
 
 .name { display: flex; align-items: center; gap: 0.5rem }
 
@@ -28,6 +28,10 @@ button.direction.opens { color: var(--primary-text); background: color-mix(in sr
 .length span { position: absolute; top: 50%; left: 0.5rem; color: var(--muted-foreground); translate: 0 -50%; pointer-events: none }
 .length input { font-family: var(--figures); text-align: right }
 .length.blank input { border-style: dashed; border-color: var(--caution) }
+
+.fixed { display: flex; align-items: center; justify-content: center; gap: 0.4rem; align-self: stretch; font-weight: 400 }
+.fixed input { margin: 0 }
+.fixed span { display: none }
 
 .actions { display: flex; align-items: center; justify-content: end; gap: 0.2rem }
 
@@ -72,10 +76,10 @@ footer {
 
 @media print {
   .actions, footer > button { display: none }
-  .fields { grid-template-columns: minmax(0, 1fr) 5.6rem 6.1rem 5.1rem 5.1rem }
+  .fields { grid-template-columns: minmax(0, 1fr) 5.6rem 6.1rem 5.1rem 5.1rem 2.3rem }
 }
 
-@container (max-width: 40rem) {
+@container (max-width: 42rem) {
   @media screen {
     .headings { display: none }
     .rows > :global(li) { padding: 0.6rem 0 }
@@ -85,6 +89,17 @@ footer {
     .required { flex-wrap: wrap }
     .required > span:first-child { flex-basis: 100% }
     button.direction { grid-area: 3 / 1 }
-    .actions { grid-area: 3 / 2 / 4 / 4 }
+    .fixed { grid-area: 3 / 2 }
+    .fixed span { display: inline }
+    .actions { grid-area: 3 / 3 }
+  }
+}
+
+/* On the smallest phones, the mark has no room between the buttons. */
+@container (max-width: 19rem) {
+  @media screen {
+    .name { grid-column: 1 / 3 }
+    .fixed { grid-area: 1 / 3 }
+    button.direction { grid-column: 1 / 3; justify-self: start }
   }
 }

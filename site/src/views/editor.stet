@@ -28,6 +28,7 @@ pub view Editor() {
         <span class="name">"Part"</span>
         <span class="direction">"Direction"</span>
         for measure in Measure.all { <span class="number">{measure.label}</span> }
+        <span class="fixed">"Fixed"</span>
       </div>
     }
     <Sortable
@@ -86,6 +87,7 @@ view RowFields(row: Row) {
         on.enter={bench.set_measure(row.id, measure, value)}
       />
     }
+    <FixedMark row={row}/>
     <div class="actions">
       <button
         class="small solve"
@@ -130,6 +132,19 @@ view DirectionButton(row: Row) {
     <Icon name={if opens { icons.arrow_right } else { icons.arrow_left }}/>
     {word}
   </button>
+}
+
+// Where there are headings, one of them takes the place of the word.
+view FixedMark(row: Row) {
+  <label class="fixed" data-tip="Bought or already made, so sharing the tolerance leaves it alone">
+    <input
+      type="checkbox"
+      aria-label="Fixed: {row.title()}"
+      checked={row.is_fixed}
+      on.change={bench.set_fixed(row.id, checked)}
+    />
+    <span>"Fixed"</span>
+  </label>
 }
 
 view RequiredGap() {
