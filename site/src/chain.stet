@@ -8,6 +8,9 @@ pub const longest = 10_000_000
 // A size or a tolerance, in microns. It's never negative.
 pub type Length = Int where 0 <= it <= longest
 
+// The least ± tolerance that a shop can hold. None can hold zero.
+pub type Finest = Int where 1 <= it <= longest
+
 // What a longer part does to the gap. A housing opens it, and whatever sits inside closes it.
 pub type Direction = opens | closes
 pub Direction is Json

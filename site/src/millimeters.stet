@@ -1,6 +1,6 @@
 // People type and read millimeters, and the rules work in microns. Nothing between is a float, and
 // an entry that isn't a whole number of microns is refused and never rounded.
-import ./chain { Length, longest }
+import ./chain { Finest, Length, longest }
 import ./fit { Gap }
 
 type Millimeters = Decimal(3)
@@ -12,6 +12,8 @@ pub table Mistake | advice: Str {
   too_fine        | "Use at most three decimals, which is one micron."
   signed          | "This takes no sign. If both limits lie to one side of the size, make one the size."
   signed_size     | "This takes no sign. Its direction says whether it opens or closes the gap."
+  signed_finest   | "This takes no sign. It's the same over and under."
+  zero            | "No shop can hold zero. Enter 0.001 or more."
   too_long        | "That can be at most 10000 mm."
   gap_too_wide    | "That has to be within 5000 mm of zero."
   below_smallest  | "That can't be less than the smallest gap."
@@ -34,6 +36,8 @@ pub fn read_length(text: Str) -> Length {
   if respell(text)[0] is '+' | '-' { fail Mistake.signed }
   Length.of(microns) else fail Mistake.too_long
 }
+
+pub fn read_finest(text: Str) -> Finest { Finest.of(read_length(text)) else fail Mistake.zero }
 
 pub fn read_gap(text: Str) -> Gap { Gap.of(read(text)) else fail Mistake.gap_too_wide }
 

@@ -2,9 +2,9 @@
 // an answer is always worked out from just what the fields show.
 import json { Json }
 import extra/sortable/moves { Move }
-import ./chain { Direction, Length, Part, most_parts }
+import ./chain { Direction, Finest, Length, Part, most_parts }
 import ./fit { Gap, Required }
-import ./millimeters { Mistake, entry, read_gap, read_length }
+import ./millimeters { Mistake, entry, read_finest, read_gap, read_length }
 
 // A row keeps its id, and so its letter, wherever it's moved.
 pub type Id = Int where 0 <= it < most_parts
@@ -31,6 +31,7 @@ pub data Sheet is Json {
   rows: Rows = [],
   smallest_gap: Text = "",
   largest_gap: Text = "",
+  finest_tolerance: Text = "0.005",
 }
 
 pub proof fn sheet_ids_are_distinct(sheet: Sheet) { claim sheet.rows.all_distinct(row => row.id) }
@@ -143,6 +144,20 @@ pub fn Sheet.required(self) -> Required? {
   if low <= high { Required { low, high } } else { none }
 }
 
+pub fn Sheet.finest(self) -> Finest? {
+  read_finest(@finest_tolerance) catch _ { none }
+}
+
+pub fn Sheet.finest_mistake(self) -> Mistake? {
+  claim (result is none) == (@finest() is not none)
+
+  _ = read_finest(@finest_tolerance) catch mistake {
+    return if mistake == :signed { :signed_finest } else { mistake }
+  }
+
+  none
+}
+
 // Adds an empty row under the first free letter, unless the sheet is full.
 pub fn Sheet.add_row(edit self) -> Id? {
   for id in 0..most_parts {
@@ -212,11 +227,19 @@ pub fn Sheet.tidied(self) -> Sheet {
     is_respelled(result.gap_entry(end), @gap_entry(end), @gap(end))
   }
 
+  claim result.finest() == @finest()
+  claim is_respelled(result.finest_tolerance, @finest_tolerance, @finest())
+
   var tidy = Sheet { ..self, rows: @rows.map(row => row.tidied()) }
   for end in End.all {
     gap = @gap(end) else continue
     proof millimeters.a_gap_reads_back(gap)
     tidy.enter_gap(end, entry(gap))
+  }
+
+  if @finest() is some(finest) {
+    proof millimeters.a_length_reads_back(finest)
+    tidy.finest_tolerance = entry(finest)
   }
 
   tidy

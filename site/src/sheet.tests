@@ -47,6 +47,23 @@ test "tidying spells out each number, and leaves each mistake and name as it was
   }
 }
 
+test "the finest tolerance starts at 0.005, in an older sheet too, and is tidied like any other" {
+  expect Sheet {}.finest() == 5 and json.try_decode<Sheet>(`{"title": "Jig"}`)?.finest() == 5
+  expect Sheet { finest_tolerance: " ,01" }.tidied().finest_tolerance == "0.010"
+}
+
+test "a finest tolerance that's a mistake is left as it was typed" {
+  (typed, mistake) = each(
+    ("0", Mistake.zero),
+    ("", Mistake.blank),
+    ("0.0005", Mistake.too_fine),
+    ("-0.005", Mistake.signed_finest),
+    ("10000.001", Mistake.too_long),
+  )
+  sheet = Sheet { finest_tolerance: typed }
+  expect sheet.finest() is none and sheet.finest_mistake() == mistake and sheet.tidied() == sheet
+}
+
 type Position = Int where 0 <= it < 6
 
 test "a moved row lands where it's dropped, and the rest keep their order" (
