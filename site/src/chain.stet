@@ -39,6 +39,9 @@ pub fn Limits.is_within(self, outer: Limits) -> Bool { outer.low <= @low and @hi
 // The width of the part's tolerance band.
 pub fn Part.band(self) -> Int { @over + @under }
 
+// The middle of the part's tolerance band, rounded down.
+pub fn Part.middle(self) -> Int { @size - @under + @band() / 2 }
+
 // A solid part can't be shorter than nothing. Any other is an offset, such as runout of 0 ±0.010.
 pub fn Part.is_solid(self) -> Bool { @under <= @size }
 

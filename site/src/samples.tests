@@ -22,6 +22,27 @@ pub fn fixture() -> List<Part> {
   ]
 }
 
+// A thin shim, which lies in a pocket with a block.
+pub fn shimmed(block: Str = "19.900", shim: Str = "0.050", tolerance: Str = "0.005") -> Sheet {
+  rows = [
+    Row { id: 0, name: "Pocket", direction: :opens, size: "20.000", over: "0.020", under: "0.020" },
+    Row { id: 1, name: "Block", size: block, over: "0.015", under: "0.015" },
+    Row { id: 2, name: "Shim", size: shim, over: tolerance, under: tolerance },
+  ]
+  Sheet { rows, smallest_gap: "0.000", largest_gap: "0.300" }
+}
+
+// Two of its bands are an odd number of microns wide, so their middles aren't whole.
+pub const odd_bands = Sheet {
+  smallest_gap: "0.050",
+  largest_gap: "0.111",
+  rows: [
+    Row { id: 0, name: "A", direction: :opens, size: "20.100", over: "0.025", under: "0.000", is_fixed: true },
+    Row { id: 1, name: "B", size: "10.000", over: "0.000", under: "0.015" },
+    Row { id: 2, name: "C", size: "10.000", over: "0.020", under: "0.020" },
+  ],
+}
+
 // Its load cell and its bearing are bought.
 pub const knee = Sheet {
   title: "Knee fixture",

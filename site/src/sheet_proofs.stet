@@ -121,5 +121,5 @@ proof fn the_dimensions_are_only_reordered(
 // This is only used on rows that can be read.
 spec fn dimension_of(row: Row) -> Dimension {
   part = row.part() else Part { direction: :opens, size: 0, over: 0, under: 0 }
-  Dimension { id: row.id, title: row.title(), part }
+  Dimension { id: row.id, title: row.title(), part, is_fixed: row.is_fixed }
 }

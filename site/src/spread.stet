@@ -15,7 +15,7 @@ pub fn likely_range(parts: [Part]) -> Limits {
   Limits { low: (twice_middle - width).floor_div(2), high: (twice_middle + width).ceil_div(2) }
 }
 
-fn root_rounded_up(square: Int) -> Int {
+pub fn root_rounded_up(square: Int) -> Int {
   root = square.isqrt()
   if root * root == square { root } else { root + 1 }
 }

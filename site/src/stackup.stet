@@ -5,7 +5,10 @@ import ./ranking { Band, Contribution, is_share }
 import ./sheet { Id, Sheet, sheet_ids_are_distinct }
 import ./spread { squared_spread }
 
-pub data Dimension { key id: Id, title: Text, part: Part }
+pub data Dimension { key id: Id, title: Text, part: Part, is_fixed: Bool }
+
+// Whether sharing the tolerance may change this part.
+pub fn Dimension.is_shared(self) -> Bool { not @is_fixed and @part.is_solid() }
 
 pub type Stackup { pub readonly dimensions: List<Dimension>, pub readonly required: Required }
   where dimensions.size <= most_parts
@@ -22,7 +25,8 @@ pub fn read(sheet: Sheet) -> Stackup? {
   if sheet.rows.is_empty() { return none }
   var dimensions = List<Dimension>()
   for row in sheet.rows {
-    dimensions.push(Dimension { id: row.id, title: row.title(), part: try row.part() })
+    part = try row.part()
+    dimensions.push(Dimension { id: row.id, title: row.title(), part, is_fixed: row.is_fixed })
   }
 
   Stackup { dimensions, required: try sheet.required() }
@@ -41,6 +45,7 @@ pub spec fn Stackup.is_read_from(self, sheet: Sheet) -> Bool {
       row.id == @dimensions[i].id
         and row.title() == @dimensions[i].title
         and row.part() == @dimensions[i].part
+        and row.is_fixed == @dimensions[i].is_fixed
     }
 }
 
