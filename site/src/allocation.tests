@@ -1,4 +1,6 @@
+import random
 import ./chain { Direction, most_parts }
+import ./millimeters { entry }
 import ./proposal { callout }
 import ./samples { knee, odd_bands, shimmed }
 import ./sheet { Id, Row, Sheet }
@@ -92,4 +94,106 @@ test "the longest chain of the widest bands is shared exactly" {
   sheet = Sheet { rows, smallest_gap: "-5000", largest_gap: "5000" }
   expect offer(sheet, :worst_case) == "1%: {List.filled(most_parts, "5000.000 ±50.000").join(", ")}"
   expect outcome(Sheet { ..sheet, finest_tolerance: "10000" }, :worst_case) == :refused(96_153)
+}
+
+// A slow model, from the rules' own words. It tries every percentage and every size, and asks the
+// page's verdict about each. The drawn chains are so short that no size over this would fit.
+const largest_size_tried = 200
+
+fn model_shares(row: Dimension) -> Bool { not row.is_fixed and row.part.size - row.part.under >= 0 }
+
+fn model_middle(part: Part) -> Int { ((part.size - part.under) + (part.size + part.over)) / 2 }
+
+fn model_parts(ready: Stackup, adjusted: Id, size: Int, percent: Int, finest: Int) -> List<Part>? {
+  var parts = List<Part>()
+  for row in ready.dimensions {
+    var part = row.part
+    if model_shares(row) {
+      part.size = if row.id == adjusted { size } else { model_middle(row.part) }
+      part.over = max((percent * (row.part.over + row.part.under)) / (100 * 2), finest)
+      part.under = part.over
+      if part.size - part.under < 0 { return none }
+    }
+
+    parts.push(part)
+  }
+
+  parts
+}
+
+fn model_offer(
+  ready: Stackup,
+  adjusted: Dimension,
+  finest: Int,
+  basis: Basis,
+) -> (Int, List<Part>)? {
+  middle = model_middle(adjusted.part)
+  sizes = List.filled_by(largest_size_tried + 1, it => it).sorted_by(it => (it - middle).abs())
+  var last_tried: List<Part>? = none
+  for percent in reverse 0..=1000 {
+    // Most percentages give the same tolerances as the one before.
+    tried = model_parts(ready, adjusted.id, largest_size_tried, percent, finest)
+    if tried is none or tried == last_tried { continue }
+    last_tried = tried
+    for size in sizes {
+      parts = model_parts(ready, adjusted.id, size, percent, finest) else continue
+      verdict = fit.verdict(parts, ready.required)
+      if verdict == :guaranteed or (basis == :statistical and verdict == :likely) {
+        return (percent, parts)
+      }
+    }
+  }
+
+  none
+}
+
+// Its numbers aren't all spelled as the page would, which shows whether a row was written again.
+fn drawn_sheet(edit dice: random.Rng) -> Sheet {
+  rows = List.filled_by(1 + dice.below(4), id => Row {
+    id,
+    direction: if dice.below(2) == 0 { :opens } else { :closes },
+    size: "{dice.below(25)}e-3",
+    over: entry(dice.below(6)),
+    under: entry(dice.below(6)),
+    is_fixed: dice.below(4) == 0,
+  })
+
+  nominal = stackup_of(Sheet { ..knee, rows }).answer().nominal
+  low = (nominal - dice.below(30)).clamp(-50, 50)
+  Sheet { rows, smallest_gap: entry(low), largest_gap: entry(low + dice.below(40)) }
+}
+
+test "sharing agrees with trying everything, in any order, and writes just what it offered" (
+  seed: u32,
+  basis: Basis,
+) {
+  set_time_limit(120s)
+  var dice = random.new(seed)
+  (sheet, finest) = (drawn_sheet(edit dice), 1 + dice.below(6))
+  ready = stackup_of(sheet)
+  choices = ready.dimensions.filter(model_shares)
+  expect shared_dimensions(ready) == choices
+  if choices.is_empty() { return }
+  adjusted = choices[dice.below(choices.size)]
+  found = allocate(ready, adjusted, finest, basis)
+  turned =
+    allocate(stackup_of(Sheet { ..sheet, rows: sheet.rows.reversed() }), adjusted, finest, basis)
+  match found {
+    :offered(offered) => {
+      expect model_offer(ready, adjusted, finest, basis) == (offered.percent, offered.parts)
+      expect turned == :offered(Allocation { ..offered, parts: offered.parts.reversed() })
+      after = sheet.with_parts(offered.parts)
+      expect stackup_of(after).parts() == offered.parts
+      expect stackup_of(after).answer() == offered.answer
+      for at, row in ready.dimensions {
+        expect model_shares(row) or after.rows[at] == sheet.rows[at]
+      }
+    }
+    :refused(would_take) => {
+      tolerances = List.filled_by(finest, it => it + 1)
+      expect would_take
+        == tolerances.last_where(it => model_offer(ready, adjusted, it, basis) is not none)
+      expect would_take != finest and turned == found
+    }
+  }
 }

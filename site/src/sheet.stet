@@ -218,6 +218,28 @@ pub fn Sheet.with_part(self, id: Id, part: Part) -> Sheet {
   changed
 }
 
+// The same sheet, with a part for each row, in order. A row that has its part already is left alone.
+pub fn Sheet.with_parts(self, parts: [Part]) -> Sheet {
+  require parts.size == @rows.size
+  claim identical(result, Sheet { ..self, rows: result.rows }) and result.rows.size == @rows.size
+  claim every i, row in @rows { result.rows[i].is_redrawn_from(row, parts[i]) }
+
+  var rows: List<Row> = copy @rows
+  for at, part in parts {
+    if rows[at].part() != part { rows[at].set_part(part) }
+  }
+
+  Sheet { ..self, rows }
+}
+
+pub spec fn Row.is_redrawn_from(self, before: Row, part: Part) -> Bool {
+  @part() == part
+    and @id == before.id
+    and @name == before.name
+    and @is_fixed == before.is_fixed
+    and (if before.part() == part { self == before })
+}
+
 // The same sheet, with all three decimals in each number that can be read.
 pub fn Sheet.tidied(self) -> Sheet {
   claim result.title == @title and result.rows.size == @rows.size
