@@ -7,7 +7,7 @@ with test_tabs
 const page_style: [u8] = embed "../../style.css"
 const result_style: [u8] = embed "result.css"
 const editor_style: [u8] = embed "editor.css"
-const dialog_style: [u8] = embed "solver_dialog.css"
+const dialog_style: [u8] = embed "offers.css"
 
 type Color = green | amber | red | gray
 
