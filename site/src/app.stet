@@ -10,6 +10,7 @@ import ./views/contributors { Contributors }
 import ./views/editor { Editor }
 import ./views/method { Method }
 import ./views/result { Result }
+import ./views/share_dialog { ShareDialog }
 import ./views/solver_dialog { SolverDialog }
 import ./views/toolbar { Toolbar }
 
@@ -51,6 +52,7 @@ view Page() {
     </main>
     <Method/>
     <SolverDialog/>
+    <ShareDialog/>
     <dialog.ConfirmDialog/>
     <toasts.ToastList/>
     <tooltips.Tooltips/>

@@ -3,7 +3,7 @@ import storage
 import extra/sortable { Move }
 import extra/undo { History }
 import widgets/toasts
-import ./chain { Part }
+import ./chain { Chain, Part }
 import ./examples
 import ./sheet { End, Id, Measure, Sheet }
 import ./shelf { Entry, Shelf }
@@ -40,12 +40,14 @@ task remember_what_is_open {
 // The dimension that the solver is open on.
 pub var solving: Id? = none
 
+pub var is_sharing_tolerance = false
+
 // What this tab can undo in each stack-up, and the sheet that those steps have led to.
 data Trail { history: History<Sheet> = History.new(), sheet: Sheet = Sheet {} }
 var trails = Map<Int, Trail>()
 
 // A run of keys in one field is one step to undo.
-type Field = title | name(Id) | measure(Id, Measure) | gap(End)
+type Field = title | name(Id) | measure(Id, Measure) | gap(End) | finest
 var typing_in: Field? = none
 
 pub live can_undo = @trails.get(@current_id)?.history.can_undo() else false
@@ -88,6 +90,7 @@ fn start_afresh() {
   @open_id = @current_id
   @typing_in = none
   stop_solving()
+  stop_sharing_tolerance()
 
   // Once another tab has changed a sheet, undoing a step here would erase that tab's work.
   on_shelf = @entries
@@ -137,6 +140,8 @@ pub fn set_measure(id: Id, measure: Measure, text: Str) {
 
 pub fn set_gap(end: End, text: Str) { change(it => it.enter_gap(end, text), field: :gap(end)) }
 
+pub fn set_finest(text: Str) { change(it => it.finest_tolerance = text, field: :finest) }
+
 // Shows how the numbers were read, once someone has left a field. It's no step of its own.
 pub fn finish_typing() {
   @typing_in = none
@@ -169,4 +174,14 @@ pub fn stop_solving() { @solving = none }
 pub fn accept(id: Id, part: Part) {
   change(it => it = it.with_part(id, part))
   stop_solving()
+}
+
+pub fn share_tolerance() { @is_sharing_tolerance = true }
+
+pub fn stop_sharing_tolerance() { @is_sharing_tolerance = false }
+
+// Takes a shared tolerance, which has a part for each row.
+pub fn accept_all(parts: Chain) {
+  change(it => it = it.with_parts(parts))
+  stop_sharing_tolerance()
 }

@@ -37,7 +37,15 @@ pub const odd_bands = Sheet {
   smallest_gap: "0.050",
   largest_gap: "0.111",
   rows: [
-    Row { id: 0, name: "A", direction: :opens, size: "20.100", over: "0.025", under: "0.000", is_fixed: true },
+    Row {
+      id: 0,
+      name: "A",
+      direction: :opens,
+      size: "20.100",
+      over: "0.025",
+      under: "0.000",
+      is_fixed: true,
+    },
     Row { id: 1, name: "B", size: "10.000", over: "0.000", under: "0.015" },
     Row { id: 2, name: "C", size: "10.000", over: "0.020", under: "0.020" },
   ],

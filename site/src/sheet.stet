@@ -218,7 +218,8 @@ pub fn Sheet.with_part(self, id: Id, part: Part) -> Sheet {
   changed
 }
 
-// The same sheet, with a part for each row, in order. A row that has its part already is left alone.
+// The same sheet, with a part for each row, in order. A row that has its part already is left
+// alone.
 pub fn Sheet.with_parts(self, parts: [Part]) -> Sheet {
   require parts.size == @rows.size
   claim identical(result, Sheet { ..self, rows: result.rows }) and result.rows.size == @rows.size

@@ -44,11 +44,13 @@ footer {
   flex-wrap: wrap;
   align-items: center;
   justify-content: space-between;
-  gap: 0.6rem 1rem;
+  gap: 0.6rem 0.5rem;
   margin-top: 0.6rem;
   padding-top: 0.75rem;
   border-top: 1px solid var(--rule);
 }
+
+.share-tolerance { margin-right: auto; color: var(--primary-text) }
 
 .required { display: flex; align-items: center; gap: 0.5rem; font-weight: 600; white-space: nowrap }
 .required .length { flex: 0 1 5.75rem; font-weight: 400 }

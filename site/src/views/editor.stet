@@ -47,6 +47,15 @@ pub view Editor() {
         <Icon name={icons.plus}/>
         "Add a dimension"
       </button>
+      <button
+        class="share-tolerance"
+        data-tip="Work out all the parts that aren't fixed at once"
+        disabled={bench.ready is none}
+        on.click={bench.share_tolerance()}
+      >
+        <Icon name={icons.chart_pie}/>
+        "Share tolerance"
+      </button>
       <RequiredGap/>
     </footer>
   </section>
@@ -171,7 +180,7 @@ view GapField(end: End) {
 }
 
 // A phone's decimal keypad has no minus key, so a field that may be negative gets the full one.
-view LengthField(
+pub view LengthField(
   label: Str,
   hint: Str,
   text: Str,

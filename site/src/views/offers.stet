@@ -7,8 +7,8 @@ import ../wording { misfits }
 import ./gap_chart { GapChart }
 import ./result { VerdictIcon }
 
-pub view OffersDialog(label: Str, on.close, title: view(), children: view()) {
-  <dialog.Dialog class="offers" aria-label={label} on.close={on.close()}>
+pub view OffersDialog(label: Str, on.close, title: view(), children: view(), ...dialog) {
+  <dialog.Dialog class="offers" aria-label={label} on.close={on.close()} ...>
     <header>
       title()
       <button class="icon ghost" aria-label="Close" on.click={on.close()}>

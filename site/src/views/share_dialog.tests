@@ -1,0 +1,233 @@
+import test_tabs { BrowserTab, css, open_tab, role }
+import ../fixed { fixed_parts, open_older_link, open_older_shelf }
+import ../link
+import ../samples { knee, odd_bands, shimmed }
+import ../sheet { Sheet }
+
+with test_tabs
+
+const no_sharing: List<Text> = [
+  "No sharing would do",
+  "Free a fixed part, adjust another, or check the sizes and directions.",
+]
+
+fn share(sheet: Sheet) -> BrowserTab {
+  tab = open_tab("/#{link.fragment_for(sheet)}")
+  tab.click("Share tolerance")
+  tab
+}
+
+fn column(tab: BrowserTab, basis: Basis, selector: Str) -> List<Text> {
+  tab.texts(css(".{basis.name} {selector}"))
+}
+
+fn sentences(tab: BrowserTab, basis: Basis) -> List<Text> { column(tab, basis, "> p") }
+
+fn offered(tab: BrowserTab, basis: Basis) -> List<Text> { column(tab, basis, ".offered") }
+
+fn adjusted(tab: BrowserTab) -> Text {
+  letter(tab.value("Adjust the size of").to_int() else panic("a part is chosen"))
+}
+
+fn worst_case(tab: BrowserTab) -> Text { tab.texts(css(".figures dd"))[0] }
+
+// Each row of the sheet, as its fields have it.
+fn fields_of(tab: BrowserTab, sheet: Sheet) -> List<Text> {
+  sheet.rows.map(
+    row => ["Size", "Over", "Under"].map(it => tab.value("{it} of {row.name}")).join(" ")
+  )
+}
+
+test "the knee fixture gets a likely offer, and is told what a guarantee would take" {
+  tab = share(knee)
+  expect adjusted(tab) == "A" and tab.value("Finest tolerance") == "0.005"
+  expect sentences(tab, :worst_case) == ["No sharing would do", "It would take ±0.003."]
+  expect column(tab, :worst_case, "button") == []
+  expect column(tab, :statistical, ".name") == knee.rows.map(row => row.name)
+  expect column(tab, :statistical, ".now") == [
+    "62.000 +0.100 −0.000", "12.700 ±0.025", "19.050 ±0.050",
+    "9.525 ±0.025", "15.000 +0.000 −0.120", "5.600 ±0.020",
+  ]
+  expect offered(tab, :statistical) == [
+    "61.991 ±0.075", "12.700 ±0.037", "Stays (fixed)",
+    "9.525 ±0.037", "Stays (fixed)", "5.600 ±0.030",
+  ]
+  expect sentences(tab, :statistical) == [
+    "Likely to fit, but not guaranteed",
+    "Expected not to fit: About 1 in 400",
+    "Pocket moves from 62.050 to 61.991.",
+  ]
+  expect column(tab, :statistical, ".worst .bar span") == ["−0.113", "0.465"]
+  expect column(tab, :statistical, ".likely .bar span") == ["0.052", "0.300"]
+  expect not tab.has_text(role(:dialog), "151")
+
+  tab.click("Use these")
+  figures = tab.texts(css(".figures dd"))
+  expect [figures[0], figures[2], figures[5]]
+    == ["−0.113 to 0.465", "0.052 to 0.300", "About 1 in 400"]
+}
+
+test "a finer tolerance guarantees it, and one undo takes back all the rows" {
+  tab = share(knee)
+  before = fields_of(tab, knee)
+  tab.type("Finest tolerance", "0.003")
+  tab.type("Adjust the size of", "F · Shim")
+  expect offered(tab, :worst_case) == [
+    "62.050 ±0.006", "12.700 ±0.003", "Stays (fixed)",
+    "9.525 ±0.003", "Stays (fixed)", "5.660 ±0.003",
+  ]
+  expect column(tab, :worst_case, ".caution") == ["Shim moves from 5.600 to 5.660."]
+  tab.click(css(".worst_case button", text: "Use these"))
+  expect not tab.is_visible(role(:dialog)) and tab.is_focused("Share tolerance")
+  expect tab.texts(css(".verdict h2")) == ["Guaranteed to fit"]
+  expect worst_case(tab) == "0.050 to 0.300"
+  expect fields_of(tab, knee) == [
+    "62.050 0.006 0.006", "12.700 0.003 0.003", "19.050 0.050 0.050",
+    "9.525 0.003 0.003", "15.000 0.000 0.120", "5.660 0.003 0.003",
+  ]
+
+  tab.click("Undo")
+  expect fields_of(tab, knee) == before and worst_case(tab) == "0.005 to 0.465"
+  tab.click("Share tolerance")
+  expect tab.value("Finest tolerance") == "0.003" and adjusted(tab) == "A"
+}
+
+test "with its pocket fixed the base plate is adjusted, and with all fixed nothing is shared" {
+  tab = open_tab("/#{link.fragment_for(knee)}")
+  tab.click("Fixed: Pocket")
+  tab.click("Share tolerance")
+  expect adjusted(tab) == "B" and sentences(tab, :worst_case) == no_sharing
+  expect offered(tab, :statistical) == [
+    "Stays (fixed)", "12.760 ±0.051", "Stays (fixed)",
+    "9.525 ±0.051", "Stays (fixed)", "5.600 ±0.041",
+  ]
+  expect column(tab, :statistical, ".likely .bar span") == ["0.050", "0.300"]
+
+  tab.click("Close")
+  for name in ["Base plate", "Holder", "Shim"] { tab.click("Fixed: {name}") }
+  tab.click("Share tolerance")
+  expect tab.texts(css("dialog p")) == ["Every part is fixed or is an offset."]
+  expect tab.count(css("dialog input, dialog select, .option")) == 0
+}
+
+test "where a thin shim stops the loosening, both columns are guaranteed, and nothing moves" {
+  (tab, basis) = (share(shimmed(shim: "0.010")), each(Basis.worst_case, :statistical))
+  expect offered(tab, basis) == ["20.000 ±0.043", "19.900 ±0.032", "0.010 ±0.010"]
+  expect sentences(tab, basis) == ["Guaranteed to fit", "Expected not to fit: None"]
+  expect column(tab, basis, ".worst .bar span") == ["0.005", "0.175"]
+}
+
+test "an offset stays as it is, and can't be chosen to adjust" {
+  tab = share(shimmed(shim: "0.000", tolerance: "0.010"))
+  expect tab.count(css(".adjusted option")) == 2
+  expect tab.count(css(".adjusted option[value='2']")) == 0
+  expect offered(tab, :worst_case) == ["20.050 ±0.080", "19.900 ±0.060", "Stays (offset)"]
+  expect offered(tab, :statistical) == ["20.049 ±0.119", "19.900 ±0.089", "Stays (offset)"]
+}
+
+test "a shared part that's offered what it has is said to stay" {
+  // The shim's tolerance can't pass its size, and 119% of it is still 0.005.
+  tab = share(shimmed(shim: "0.005"))
+  expect offered(tab, :worst_case) == ["20.000 ±0.023", "19.900 ±0.017", "Stays as it is"]
+}
+
+test "a chain that can't fit is brought in by its block, but not by its shim" {
+  tab = share(shimmed(block: "20.010"))
+  expect tab.texts(css(".verdict h2")) == ["Can't fit"] and adjusted(tab) == "B"
+  expect offered(tab, :worst_case) == ["20.000 ±0.075", "19.801 ±0.056", "0.050 ±0.018"]
+  expect column(tab, :worst_case, ".worst .bar span") == ["0.000", "0.298"]
+  tab.type("Adjust the size of", "C · Shim")
+  expect sentences(tab, :worst_case) == no_sharing and sentences(tab, :statistical) == no_sharing
+}
+
+test "each part is offered the same after another is dragged to the top" {
+  set_time_limit(120s)
+  tab = share(odd_bands)
+  moves: List<Text> = List.filled(2, "B moves from 9.992 to 10.032.")
+  expect offered(tab, :worst_case) == ["Stays (fixed)", "10.032 ±0.005", "10.000 ±0.013"]
+  expect offered(tab, :statistical) == ["Stays (fixed)", "10.032 ±0.009", "10.000 ±0.026"]
+  expect tab.texts(css(".caution")) == moves
+
+  tab.click("Close")
+  tab.drag("Move C", "Move A")
+  tab.click("Share tolerance")
+  expect column(tab, :worst_case, ".name") == ["C", "A", "B"]
+    and tab.texts(css(".caution")) == moves
+  expect offered(tab, :worst_case) == ["10.000 ±0.013", "Stays (fixed)", "10.032 ±0.005"]
+  expect offered(tab, :statistical) == ["10.000 ±0.026", "Stays (fixed)", "10.032 ±0.009"]
+  tab.click(css(".worst_case button", text: "Use these"))
+  expect fields_of(tab, odd_bands)
+    == ["20.100 0.025 0.000", "10.032 0.005 0.005", "10.000 0.013 0.013"]
+}
+
+test "a finest tolerance that can't be used gets advice, and withholds only these offers" {
+  (typed, advice) = each(
+    ("0", "No shop can hold zero. Enter 0.001 or more."),
+    ("0.0005", "Use at most three decimals, which is one micron."),
+    ("", "Enter a number of millimeters."),
+  )
+  tab = share(knee)
+  tab.type("Finest tolerance", typed)
+  expect tab.texts(css(".advice")) == ["Finest tolerance: {advice}"]
+  expect tab.count(css(".option")) == 0 and tab.texts(css(".verdict h2")) == ["Too many won't fit"]
+
+  tab.click("Close")
+  expect tab.is_enabled("Solve Shim")
+  tab.click("Share tolerance")
+  tab.type("Finest tolerance", ",003")
+  tab.press("enter")
+  expect tab.value("Finest tolerance") == "0.003"
+  expect tab.count(css(".advice")) == 0 and tab.count(css(".option button")) == 2
+}
+
+fn settings(tab: BrowserTab) -> Text {
+  tab.click("Share tolerance")
+  finest = tab.value("Finest tolerance")
+  tab.click("Close")
+  (fixed_parts(tab) + [finest]).join(", ")
+}
+
+test "the marks and the finest tolerance are undone, saved, duplicated and linked" {
+  tab = if each(true, false) { open_older_link() } else { open_older_shelf() }
+  expect settings(tab) == "0.005"
+  for name in ["Load cell", "Bearing"] { tab.click("Fixed: {name}") }
+  tab.click("Share tolerance")
+  for typed in ["0", "0.0", "0.003"] { tab.type("Finest tolerance", typed) }
+  tab.press("escape")
+  tab.click("Undo")
+  expect settings(tab) == "Load cell, Bearing, 0.005"
+  tab.click("Redo")
+  tab.reload()
+  expect settings(tab) == "Load cell, Bearing, 0.003"
+
+  tab.click("Stack-ups")
+  tab.click("Duplicate this one")
+  expect tab.value("Title") == "Knee fixture, copy" and settings(tab) == "Load cell, Bearing, 0.003"
+  tab.click("Copy link")
+  fragment = (tab.copied() else "").cut('#').1 else panic("the link has no fragment")
+  expect settings(open_tab("/#{fragment}", browser: "colleague")) == "Load cell, Bearing, 0.003"
+}
+
+test "nothing can be shared while a field can't be read" {
+  tab = open_tab("/")
+  tab.type("Size of Platen", "8..")
+  expect tab.is_disabled("Share tolerance")
+}
+
+test "the dialog closes when another tab changes the sheet under it" {
+  tab = share(knee)
+  expect tab.is_visible(role(:dialog))
+  open_tab("/").click("Remove Shim")
+  expect not tab.is_visible(role(:dialog))
+}
+
+test "the undo key leaves the sheet alone until the dialog has closed" {
+  tab = open_tab("/#{link.fragment_for(knee)}")
+  tab.click("Fixed: Bearing")
+  tab.click("Share tolerance")
+  tab.press_in("Close", "control+z")
+  expect offered(tab, :statistical)[4] != "Stays (fixed)"
+  tab.click("Close")
+  tab.press_in("Fixed: Bearing", "control+z")
+  expect fixed_parts(tab) == ["Load cell", "Bearing"]
+}
