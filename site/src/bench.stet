@@ -176,7 +176,10 @@ pub fn accept(id: Id, part: Part) {
   stop_solving()
 }
 
-pub fn share_tolerance() { @is_sharing_tolerance = true }
+pub fn share_tolerance() {
+  stop_solving()
+  @is_sharing_tolerance = true
+}
 
 pub fn stop_sharing_tolerance() { @is_sharing_tolerance = false }
 

@@ -14,7 +14,8 @@ pub data Offer { part: Part, answer: Answer }
 // `equal` is the widest ± tolerance, unless that's nothing or is the first offer itself.
 pub data Proposal { first: Offer, equal: Offer? }
 
-pub type Outcome = proposed(Proposal) | refused(reason: Text)
+// With `no_room`, the other parts would have to be tightened first.
+pub type Outcome = proposed(Proposal) | no_room(reason: Text) | out_of_reach(reason: Text)
 
 pub fn solve(stackup: Stackup, dimension: Dimension, basis: Basis) -> Outcome {
   require stackup.dimensions.has(dimension)
@@ -42,8 +43,8 @@ pub fn solve(stackup: Stackup, dimension: Dimension, basis: Basis) -> Outcome {
 
       :proposed(Proposal { first, equal: none })
     }
-    :no_room => :refused(why_no_room(others, required.limits().width(), basis))
-    :out_of_reach => :refused(
+    :no_room => :no_room(why_no_room(others, required.limits().width(), basis))
+    :out_of_reach => :out_of_reach(
       "It would have to be shorter than nothing, or longer than 10 m. Check the sizes and directions."
     )
   }

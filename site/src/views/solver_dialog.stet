@@ -9,6 +9,8 @@ import ../stackup { Dimension, Stackup }
 import ../wording { microns, range }
 import ./offers { Badge, Caution, Columns, Forecast, Misfits, NoOffer, OffersDialog }
 
+const no_tolerance = "No tolerance would do"
+
 pub view SolverDialog() {
   stackup = bench.ready else return
   dimension = stackup.dimension(bench.solving else return) else return
@@ -59,7 +61,11 @@ view Option(stackup: Stackup, dimension: Dimension, basis: Basis) {
         />
       }
     }
-    :refused(reason) => <NoOffer headline="No tolerance would do" reason={reason}/>
+    :no_room(reason) => {
+      <NoOffer headline={no_tolerance} reason={reason}/>
+      <footer><button on.click={bench.share_tolerance()}>"Share tolerance"</button></footer>
+    }
+    :out_of_reach(reason) => <NoOffer headline={no_tolerance} reason={reason}/>
   }
 }
 

@@ -1,5 +1,6 @@
 import test_tabs { BrowserTab, css, open_tab, role }
 import ../link
+import ../samples
 import ../sheet { Row, Sheet }
 
 with test_tabs
@@ -107,7 +108,7 @@ test "when the others leave no room it says so, and another dimension can be cho
   tab.click("Solve Ground shim")
   expect offer(tab, :worst_case)[1]
     .starts_with("The other parts vary by 170 µm, and the gap may vary by only 140 µm.")
-  expect tab.count(css(".worst_case button")) == 0
+  expect buttons(tab, :worst_case) == ["Share tolerance"]
   tab.type("Dimension to solve", "A · Fixture pocket")
   expect offer(tab, :worst_case)[..2]
     == ["48.000 +0.020 −0.000", "A band of 20 µm, 40 µm narrower than now."]
@@ -146,7 +147,18 @@ test "when even the others' likely spread is too wide, nothing is offered" {
   tab.click("Solve Ground shim")
   expect offer(tab, :statistical)[1]
     .starts_with("The likely spread of the other parts takes up all 83 µm")
-  expect tab.count(css(".option button")) == 0
+  expect tab.texts(css(".option button")) == ["Share tolerance", "Share tolerance"]
+}
+
+test "where another part has to be tightened first, the solver gives way to sharing" {
+  tab = open_tab("/#{link.fragment_for(samples.knee)}")
+  tab.click("Solve Shim")
+  expect offer(tab, :worst_case)[1].ends_with("tighten another one first.")
+  tab.click(css(".worst_case button", text: "Share tolerance"))
+  expect tab.texts(css("dialog h2")) == ["Share tolerance"]
+  expect offer(tab, :worst_case) == ["No sharing would do", "It would take ±0.003."]
+  tab.press("escape")
+  expect not tab.is_visible(role(:dialog)) and tab.is_focused("Solve Shim")
 }
 
 // Opens the solver on a thin shim, which lies in a pocket with a block.
@@ -156,12 +168,8 @@ fn solve_shim(
   tolerance: Str = "0.005",
   largest_gap: Str = "0.300",
 ) -> BrowserTab {
-  rows = [
-    Row { id: 0, name: "Pocket", direction: :opens, size: "20.000", over: "0.020", under: "0.020" },
-    Row { id: 1, name: "Block", size: block, over: "0.015", under: "0.015" },
-    Row { id: 2, name: "Shim", size: shim, over: tolerance, under: tolerance },
-  ]
-  tab = open_tab("/#{link.fragment_for(Sheet { rows, smallest_gap: "0.000", largest_gap })}")
+  sheet = Sheet { ..samples.shimmed(block: block, shim: shim, tolerance: tolerance), largest_gap }
+  tab = open_tab("/#{link.fragment_for(sheet)}")
   tab.click("Solve Shim")
   tab
 }
