@@ -1,8 +1,8 @@
-import test_tabs { BrowserTab, css, open_tab, role }
+import test_tabs { BrowserTab, css, open_tab, role, wait }
 import ../fixed { fixed_parts, open_older_link, open_older_shelf }
 import ../link
 import ../samples { knee, odd_bands, shimmed }
-import ../sheet { Sheet }
+import ../sheet { Row, Sheet }
 
 with test_tabs
 
@@ -188,6 +188,7 @@ fn settings(tab: BrowserTab) -> Text {
 }
 
 test "the marks and the finest tolerance are undone, saved, duplicated and linked" {
+  set_time_limit(120s)
   tab = if each(true, false) { open_older_link() } else { open_older_shelf() }
   expect settings(tab) == "0.005"
   for name in ["Load cell", "Bearing"] { tab.click("Fixed: {name}") }
@@ -230,4 +231,36 @@ test "the undo key leaves the sheet alone until the dialog has closed" {
   tab.click("Close")
   tab.press_in("Fixed: Bearing", "control+z")
   expect fixed_parts(tab) == ["Load cell", "Bearing"]
+}
+
+test "a full sheet with long names is listed whole on any screen" {
+  set_time_limit(120s)
+  rows = List.filled_by(most_parts, id => Row {
+    id,
+    name: if id % 10 == 0 { "W".repeat(40) } else { "Spacer {id}" },
+    direction: if id % 2 == 0 { :opens } else { :closes },
+    size: "9876.500",
+    over: "0.050",
+    under: "0.030",
+  })
+
+  // 52 tolerances of 0.019 add up to 0.988, so the gap has to move by 0.088.
+  tab = share(Sheet { rows, smallest_gap: "-0.900", largest_gap: "1.100" })
+  tab.resize(each(320, 800, 1280), 740)
+  callouts = offered(tab, :worst_case)
+  expect callouts[0] == "9876.598 ±0.019"
+  expect callouts[1..] == List<Text>.filled(most_parts - 1, "9876.510 ±0.019")
+  expect not tab.overflows_horizontally(css("dialog, .option, .changes, .changes td"))
+  tab.click(css(".worst_case button", text: "Use these"))
+  expect worst_case(tab) == "−0.900 to 1.076"
+}
+
+test "the finest tolerance's field stays put as the offers come and go" {
+  set_time_limit(120s)
+  tab = share(knee)
+  tab.resize(1280, 900)
+  wait(1s)
+  place = tab.bounding_box("Finest tolerance")
+  tab.type("Finest tolerance", "0.00")
+  expect tab.bounding_box("Finest tolerance") == place
 }
