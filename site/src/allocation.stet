@@ -25,40 +25,100 @@ pub fn shared_dimensions(stackup: Stackup) -> List<Dimension> {
 
 // The part to adjust until another is chosen. Ties go by id, so that reordering can't move them.
 pub fn largest_shared(stackup: Stackup) -> Dimension? {
+  claim (result is none) == not stackup.dimensions.any(it => it.is_shared())
+  claim if result is some(largest) {
+    stackup.dimensions.has(largest) and largest.is_shared() and every other in stackup.dimensions {
+      if other.is_shared() {
+        other.part.size < largest.part.size
+          or (other.part.size == largest.part.size and other.id >= largest.id)
+      }
+    }
+  }
+
   shared_dimensions(stackup).max_by(it => (it.part.size, -it.id))
 }
 
 pub fn allocate(stackup: Stackup, adjusted: Dimension, finest: Finest, basis: Basis) -> Outcome {
   require stackup.dimensions.has(adjusted) and adjusted.is_shared()
+  claim never panics
+  claim every percent: Percentage {
+    can_meet(stackup, adjusted, Terms { percent, finest }, basis)
+      == (result is :offered(found) and percent <= found.percent)
+  }
+
+  claim if result is :refused(would_take) {
+    every finer: Finest {
+      can_meet(stackup, adjusted, Terms { percent: 0, finest: finer }, basis)
+        == (would_take is some(largest) and finer <= largest)
+    }
+  }
+
+  claim if result is :offered(found) {
+    identical(
+      found,
+      allocation_on(stackup, adjusted, Terms { percent: found.percent, finest }, basis),
+    )
+  }
 
   // Whatever can be met on some terms can be met on tighter ones, so both searches can halve.
-  percent = greatest(0, greatest_percent, it => {
-    can_meet(stackup, adjusted, Terms { percent: it, finest }, basis)
-  })
-    else return :refused(greatest(1, finest, it => {
-      can_meet(stackup, adjusted, Terms { percent: 0, finest: it }, basis)
-    }))
+  prove every loose: Terms {
+    every tight: Terms {
+      if tight.is_within(loose) and can_meet(stackup, adjusted, loose, basis) {
+        can_meet(stackup, adjusted, tight, basis)
+      }
+    }
+  } by {
+    tighter_terms_can_be_met(stackup, adjusted, loose, tight, basis)
+  }
 
-  terms = Terms { percent, finest }
+  best = greatest(0, greatest_percent, percent => {
+    can_meet(stackup, adjusted, Terms { percent, finest }, basis)
+  })
+
+  if best is some(percent) {
+    return :offered(allocation_on(stackup, adjusted, Terms { percent, finest }, basis))
+  }
+
+  :refused(greatest(1, finest, finer => {
+    can_meet(stackup, adjusted, Terms { percent: 0, finest: finer }, basis)
+  }))
+}
+
+pub fn allocation_on(
+  stackup: Stackup,
+  adjusted: Dimension,
+  terms: Terms,
+  basis: Basis,
+) -> Allocation {
+  proved require can_meet(stackup, adjusted, terms, basis)
+  proved require stackup.dimensions.has(adjusted)
+  claim never panics
+
   sizes = fitting_sizes(stackup, adjusted, terms, basis)
   adjusted_size = adjusted.part.middle().clamp(sizes.low, sizes.high)
   parts = stackup.dimensions.map(it => {
     terms.redrawn(it, if it.id == adjusted.id { adjusted_size } else { it.part.middle() })
   })
 
-  :offered(Allocation {
-    percent,
-    adjusted_size,
-    parts,
-    answer: fit.answer(parts, stackup.required),
-  })
+  answer = fit.answer(parts, stackup.required)
+  Allocation { percent: terms.percent, adjusted_size, parts, answer }
 }
 
 // The greatest number from `least` to `most` that works, given that all below it work too.
 fn greatest(least: Size, most: Size, works: fn(Int) -> Bool) -> Int? {
+  proved require least <= most
+  claim terminates
+  claim (result is none) == not works(least)
+  claim if result is some(found) {
+    least <= found <= most and works(found) and (found == most or not works(found + 1))
+  }
+
   if not works(least) { return none }
   var working: Int = least, too_much = most + 1
   while too_much - working > 1 {
+    invariant least <= working < too_much <= most + 1 and works(working)
+    invariant too_much == most + 1 or not works(too_much)
+
     middle = (working + too_much) / 2
     if works(middle) { working = middle } else { too_much = middle }
   }
@@ -75,12 +135,10 @@ pub fn can_meet(stackup: Stackup, adjusted: Dimension, terms: Terms, basis: Basi
 
 // The allowed sizes of the adjusted part that make the chain fit. If none does, the limits cross.
 pub fn fitting_sizes(stackup: Stackup, adjusted: Dimension, terms: Terms, basis: Basis) -> Limits {
-  width = match basis {
-    :worst_case => stackup.dimensions.sum(it => terms.band(it))
-    :statistical => root_rounded_up(stackup.dimensions.sum(it => terms.band(it) * terms.band(it)))
-  }
+  claim never panics
 
   // How far the gap may open from where it is with each shared part at its middle.
+  width = terms.width(stackup.dimensions, basis)
   twice_gap = stackup.dimensions.sum(twice_middle_effect)
   least = (2 * stackup.required.low + width - twice_gap).ceil_div(2)
   most = (2 * stackup.required.high - width - twice_gap).floor_div(2)
@@ -106,8 +164,38 @@ pub fn Terms.band(self, dimension: Dimension) -> Int {
   if dimension.is_shared() { 2 * @tolerance(dimension.part) } else { dimension.part.band() }
 }
 
+// How far the gap would vary, in whole microns.
+pub fn Terms.width(self, dimensions: [Dimension], basis: Basis) -> Int {
+  match basis {
+    :worst_case => dimensions.sum(it => @band(it))
+    :statistical => root_rounded_up(dimensions.sum(it => @band(it) * @band(it)))
+  }
+}
+
 fn Terms.redrawn(self, dimension: Dimension, size: Int) -> Part {
   if not dimension.is_shared() { return dimension.part }
   tolerance = @tolerance(dimension.part)
   Part { direction: dimension.part.direction, size, over: tolerance, under: tolerance }
+}
+
+pub spec fn Terms.is_within(self, loose: Terms) -> Bool {
+  @percent <= loose.percent and @finest <= loose.finest
+}
+
+pub proof fn tighter_terms_can_be_met(
+  stackup: Stackup,
+  adjusted: Dimension,
+  loose: Terms,
+  tight: Terms,
+  basis: Basis,
+) {
+  require tight.is_within(loose) and can_meet(stackup, adjusted, loose, basis)
+  claim can_meet(stackup, adjusted, tight, basis)
+
+  spec all = stackup.dimensions
+  prove every part: Part { tight.tolerance(part) <= loose.tolerance(part) }
+  prove every it in all { 0 <= tight.band(it) <= loose.band(it) }
+  sum_le(all, it => tight.band(it), it => loose.band(it))
+  sum_le(all, it => tight.band(it) * tight.band(it), it => loose.band(it) * loose.band(it))
+  prove tight.width(all, basis) <= loose.width(all, basis)
 }
