@@ -1,6 +1,7 @@
 // What a change to the sheet does to the answer. These start from the fields as they're typed.
+import ./allocation { Terms, allocate, can_meet, fitting_sizes, largest_shared }
 import ./budget { Basis }
-import ./chain { Part }
+import ./chain { Finest, Part }
 import ./fit
 import ./millimeters { read_gap, read_length }
 import ./proposal { solve }
@@ -44,7 +45,7 @@ pub proof fn tidying_never_changes_the_answer(sheet: Sheet) {
   claim read(sheet.tidied()) == read(sheet)
 }
 
-// `Sheet.moved` claims that it only reorders a sheet, so the next three cover any run of moves.
+// `Sheet.moved` claims that it only reorders a sheet, so the next four cover any run of moves.
 pub proof fn order_never_decides_whether_there_is_an_answer(moved: Sheet, sheet: Sheet) {
   require moved.is_reordered_from(sheet)
   claim (read(moved) is none) == (read(sheet) is none)
@@ -99,6 +100,70 @@ pub proof fn order_never_changes_the_dialog(
       )
     }
   }
+}
+
+pub proof fn order_never_changes_the_sharing(
+  moved: Sheet,
+  sheet: Sheet,
+  after: Stackup,
+  before: Stackup,
+  adjusted: Dimension,
+  finest: Finest,
+  basis: Basis,
+) {
+  require moved.is_reordered_from(sheet) and read(moved) == after and read(sheet) == before
+  require before.dimensions.has(adjusted) and adjusted.is_shared()
+  claim largest_shared(after) == largest_shared(before) and after.dimensions.has(adjusted)
+  claim match allocate(before, adjusted, finest, basis) {
+    :refused(would_take) =>
+      identical(allocate(after, adjusted, finest, basis), :refused(would_take))
+    :offered(first) => allocate(after, adjusted, finest, basis) is :offered(second)
+      and identical(second.answer, first.answer)
+      and second.adjusted_size == first.adjusted_size
+      and every i, row in before.dimensions {
+        every j, other in after.dimensions {
+          if other.id == row.id { second.parts[j] == first.parts[i] }
+        }
+      }
+  }
+
+  the_dimensions_are_only_reordered(moved, sheet, after, before)
+  prove every terms: Terms {
+    fitting_sizes(after, adjusted, terms, basis) == fitting_sizes(before, adjusted, terms, basis)
+      and can_meet(after, adjusted, terms, basis) == can_meet(before, adjusted, terms, basis)
+  }
+
+  if allocate(before, adjusted, finest, basis) is :offered(first)
+      and allocate(after, adjusted, finest, basis) is :offered(second) {
+    prove second.percent == first.percent
+    prove is_permutation(second.parts, first.parts)
+    fit.order_never_changes_the_answer(second.parts, first.parts, before.required)
+  }
+}
+
+// Only sharing looks at the marks and at the finest tolerance, even if that's a mistake.
+pub proof fn marks_change_neither_the_answer_nor_the_solver(
+  marked: Sheet,
+  sheet: Sheet,
+  before: Stackup,
+  at: Size,
+  basis: Basis,
+) {
+  require marked.smallest_gap == sheet.smallest_gap and marked.largest_gap == sheet.largest_gap
+  require marked.rows.size == sheet.rows.size and every i, row in sheet.rows {
+    marked.rows[i] == Row { ..row, is_fixed: marked.rows[i].is_fixed }
+  }
+
+  require read(sheet) == before and at < sheet.rows.size
+  claim read(marked) is some(after)
+    and identical(after.answer(), before.answer())
+    and identical(
+      solve(after, after.dimensions[at], basis),
+      solve(before, before.dimensions[at], basis),
+    )
+
+  after = read(marked) else return
+  prove after.parts() == before.parts()
 }
 
 proof fn the_dimensions_are_only_reordered(
