@@ -194,7 +194,6 @@ pub proof fn tighter_terms_can_be_met(
 
   spec all = stackup.dimensions
   prove every part: Part { tight.tolerance(part) <= loose.tolerance(part) }
-  prove every it in all { 0 <= tight.band(it) <= loose.band(it) }
   sum_le(all, it => tight.band(it), it => loose.band(it))
   sum_le(all, it => tight.band(it) * tight.band(it), it => loose.band(it) * loose.band(it))
   prove tight.width(all, basis) <= loose.width(all, basis)

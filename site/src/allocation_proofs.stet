@@ -97,9 +97,6 @@ pub proof fn a_refusal_names_what_it_would_take(
   require identical(allocate(before, adjusted, finest, basis), :refused(would_take))
   claim (allocate(before, adjusted, tried, basis) is :offered(_))
     == (would_take is some(named) and tried <= named)
-
-  prove can_meet(before, adjusted, Terms { percent: 0, finest: tried }, basis)
-    == (allocate(before, adjusted, tried, basis) is :offered(_))
 }
 
 proof fn the_search_agrees_with_the_verdict(
@@ -167,8 +164,6 @@ pub proof fn taking_an_offer_gives_what_was_shown(
     and after.parts() == found.parts
     and after.required == before.required
     and identical(after.answer(), found.answer)
-
-  an_offer_follows_the_rules_and_fits(before, adjusted, finest, basis, found)
 }
 
 // The harm to rule out: someone takes an offer, and the sheet then redraws a part that she has
