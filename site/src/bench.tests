@@ -5,9 +5,19 @@ import test_tabs { BrowserTab, css, open_tab }
 
 with test_tabs
 
-type Step = over | under | require_gap | flip | remove | take_offer | undo_a_removal | reload
+type Step =
+  | over
+  | under
+  | require_gap
+  | flip
+  | remove
+  | take_offer
+  | fix
+  | share
+  | undo_a_removal
+  | reload
 
-data Piece { name: Text, sign: Int, size: Int, over: Int, under: Int }
+data Piece { name: Text, sign: Int, size: Int, over: Int, under: Int, is_fixed: Bool = false }
 data Model { pieces: List<Piece>, low: Int, high: Int }
 
 const fixture = Model {
@@ -48,11 +58,11 @@ fn Model.headline(self) -> Text {
   if is_likely { "Likely to fit, but not guaranteed" } else { "Too many won't fit" }
 }
 
-// Presses one of the dialog's buttons, if it's there, and gives the model the numbers on its label.
+// Presses one of the solver's offers, if it's there, and gives the model the numbers on its label.
 fn take_offer(tab: BrowserTab, edit model: Model, at: Int, is_guaranteed: Bool, is_equal: Bool) {
   option = if is_guaranteed { ".worst_case" } else { ".statistical" }
   tab.click("Solve {model.pieces[at].name}")
-  labels = tab.texts(css("{option} button"))
+  labels = tab.texts(css("{option} button")).filter(it => it != "Share tolerance")
   label = (if is_equal { labels.last() } else { labels.first() }) else {
     tab.click("Close")
     return
@@ -63,13 +73,38 @@ fn take_offer(tab: BrowserTab, edit model: Model, at: Int, is_guaranteed: Bool, 
   badge = badges[if is_equal { badges.size - 1 } else { 0 }]
   expect badges.count(it => it == badge) == 1
   tab.click(css("{option} button", text: label))
-  numbers = label.words().list()[1..].map(word => {
+  model.pieces[at].redraw(label.words().list()[1..])
+  expect badge == model.headline()
+  expect badge == "Guaranteed to fit" or (not is_guaranteed and badge.starts_with("Likely"))
+}
+
+fn Piece.redraw(edit self, callout: [Str]) {
+  numbers = callout.map(word => {
     word.bytes.filter(byte => byte.is_digit()).utf8_lossy().to_int()
       else panic("“{word}” isn't a number")
   })
 
-  edit piece = model.pieces[at]
-  (piece.size, piece.over, piece.under) = (numbers[0], numbers[1], numbers[numbers.size - 1])
+  (@size, @over, @under) = (numbers[0], numbers[1], numbers[numbers.size - 1])
+}
+
+// Takes a column's shared tolerance, if it has one, and gives the model the numbers that it lists.
+fn share(tab: BrowserTab, edit model: Model, is_guaranteed: Bool) {
+  option = if is_guaranteed { ".worst_case" } else { ".statistical" }
+  tab.click("Share tolerance")
+  badge = tab.texts(css("{option} .promise")).first() else {
+    tab.click("Close")
+    return
+  }
+
+  for at, offered in tab.texts(css("{option} .offered")) {
+    edit piece = model.pieces[at]
+    expect (offered == "Stays (fixed)") == piece.is_fixed
+    if offered.starts_with("Stays") { continue }
+    piece.redraw(offered.words().list())
+    expect piece.over == piece.under and 5 <= piece.under <= piece.size
+  }
+
+  tab.click(css("{option} button", text: "Use these"))
   expect badge == model.headline()
   expect badge == "Guaranteed to fit" or (not is_guaranteed and badge.starts_with("Likely"))
 }
@@ -103,6 +138,11 @@ fn take_step(tab: BrowserTab, edit model: Model, step: Step, edit dice: random.R
       _ = model.pieces.remove(at)
     }
     :take_offer => take_offer(tab, edit model, at, dice.below(2) == 0, dice.below(2) == 0)
+    :fix => {
+      tab.click("Fixed: {piece.name}")
+      model.pieces[at].is_fixed = not piece.is_fixed
+    }
+    :share => share(tab, edit model, dice.below(2) == 0)
     :undo_a_removal => {
       tab.click("Remove {piece.name}")
       tab.click("Undo")
