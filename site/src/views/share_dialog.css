@@ -1,5 +1,7 @@
 /* Its offers come and go as a number is typed, so its top stays put and the field with it. */
-dialog.share-dialog { width: 66rem; margin-top: 1rem; max-height: calc(100dvh - 2rem) }
+@media screen {
+  dialog.share-dialog { width: 66rem; margin-top: 1rem; max-height: calc(100dvh - 2rem) }
+}
 
 .nothing-shared { margin: 1rem 0 0 }
 

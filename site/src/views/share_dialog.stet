@@ -14,15 +14,17 @@ import ./offers { Caution, Columns, Forecast, NoOffer, OffersDialog }
 import ./tag { Tag }
 
 pub view ShareDialog() {
+  // Escape takes the field away without leaving it.
+  fn close() {
+    bench.finish_typing()
+    bench.stop_sharing_tolerance()
+  }
+
   if not bench.is_sharing_tolerance { return }
 
   stackup = bench.ready else return
 
-  <OffersDialog
-    class="share-dialog"
-    label="Share tolerance"
-    on.close={bench.stop_sharing_tolerance()}
-  >
+  <OffersDialog class="share-dialog" label="Share tolerance" on.close={close()}>
     view title() { <h2>"Share tolerance"</h2> }
     if largest_shared(stackup) is some(largest) {
       <Sharing stackup={stackup} largest={largest}/>

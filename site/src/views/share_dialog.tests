@@ -209,6 +209,27 @@ test "the marks and the finest tolerance are undone, saved, duplicated and linke
   expect settings(open_tab("/#{fragment}", browser: "colleague")) == "Load cell, Bearing, 0.003"
 }
 
+test "leaving the dialog by Escape ends the run of typing in it" {
+  tab = open_tab("/#{link.fragment_for(knee)}")
+  for typed in [".003", ".002"] {
+    tab.click("Share tolerance")
+    tab.type("Finest tolerance", typed)
+    tab.press("escape")
+  }
+
+  tab.click("Undo")
+  expect settings(tab) == "Load cell, Bearing, 0.003"
+}
+
+test "an open dialog is printed whole, however short the page" {
+  set_time_limit(120s)
+  tab = share(knee)
+  tab.resize(718, 400)
+  tab.set_printing(true)
+  (frame, last) = (tab.bounding_box(css("dialog")), tab.bounding_box(css(".statistical")))
+  expect last.y + last.height <= frame.y + frame.height
+}
+
 test "nothing can be shared while a field can't be read" {
   tab = open_tab("/")
   tab.type("Size of Platen", "8..")
