@@ -15,7 +15,7 @@ pub view SolverDialog() {
   stackup = bench.ready else return
   dimension = stackup.dimension(bench.solving else return) else return
 
-  <OffersDialog label="Widest tolerance" on.close={bench.stop_solving()}>
+  <OffersDialog class="solver" label="Widest tolerance" on.close={bench.stop_solving()}>
     view title() {
       <h2>"Widest tolerance for"</h2>
       <select
