@@ -17,6 +17,12 @@ pub table Mistake | advice: Str {
   too_long        | "That can be at most 10000 mm."
   gap_too_wide    | "That has to be within 5000 mm of zero."
   below_smallest  | "That can't be less than the smallest gap."
+  not_limits      | "Type limits as 11.966/11.984, or as 12 −0.016/−0.034."
+  fraction        | "That could be a fraction. Use decimals, as in 0.375 for a size or 3.0/8.0 for limits."
+  signed_limit    | "A limit takes no sign. Deviations follow a size and a space, as in 0 +0.010/−0.010."
+  needs_sign      | "A deviation needs a plus or a minus unless it's zero, as in 12 +0.018/0."
+  middle_negative | "The middle of these limits can't be below zero."
+  middle_too_long | "The middle of these limits can be at most 10000 mm."
 }
 
 // How a length is written in a field.
@@ -33,8 +39,16 @@ pub fn read_length(text: Str) -> Length {
   microns = read(text)
 
   // A plus is refused too, since "+0.01" as an undersize could mean the opposite of "0.01".
-  if respell(text)[0] is '+' | '-' { fail Mistake.signed }
+  if is_signed(text) { fail Mistake.signed }
   Length.of(microns) else fail Mistake.too_long
+}
+
+// How far a limit lies above a size, or below it if that's negative.
+pub fn read_deviation(text: Str) -> Int {
+  microns = read(text)
+  if microns != 0 and not is_signed(text) { fail Mistake.needs_sign }
+  if not (-longest <= microns <= longest) { fail Mistake.too_long }
+  microns
 }
 
 pub fn read_finest(text: Str) -> Finest { Finest.of(read_length(text)) else fail Mistake.zero }
@@ -48,6 +62,13 @@ fn read(text: Str) -> Int {
   if Millimeters.read(number) is some(length) { return length.units }
   is_too_fine = number.to_float() is some(length) and length.abs() < 1.0e9
   fail if is_too_fine { Mistake.too_fine } else { Mistake.not_a_number }
+}
+
+pub fn is_signed(text: Str) -> Bool { respell(text).bytes.first() is some('+' | '-') }
+
+pub fn has_decimals(text: Str) -> Bool {
+  (_, some(decimals)) = respell(text).cut('.') else return false
+  decimals.bytes.first() is some('0'..='9')
 }
 
 fn respell(text: Str) -> Text { text.trim().replace("−", "-").replace(",", ".") }
