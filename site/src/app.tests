@@ -67,7 +67,7 @@ test "a mistake takes the answer away until it's mended" {
   tab.type("Under of Platen", "-0.01")
   expect headline(tab) == "No answer yet" and figures(tab) == []
   expect tab.texts(css(".advice"))
-    == ["Under: This takes no sign. If both limits lie to one side of the size, make one the size."]
+    == ["Under: This takes no sign. Type limits in Size, as 12 −0.016/−0.034 or 11.966/11.984."]
   expect tab.attribute("Under of Platen", "aria-invalid") == "true"
   tab.type("Under of Platen", "0.01")
   expect figures(tab)[0] == "0.050 to 0.230" and tab.count(css(".advice")) == 0

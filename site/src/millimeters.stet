@@ -10,13 +10,14 @@ pub table Mistake | advice: Str {
   not_a_number    | "Enter a number of millimeters, such as 12.5."
   unclear_comma   | "That comma could mark thousands or decimals. Use a point, or leave it out."
   too_fine        | "Use at most three decimals, which is one micron."
-  signed          | "This takes no sign. If both limits lie to one side of the size, make one the size."
+  signed          | "This takes no sign. Type limits in Size, as 12 −0.016/−0.034 or 11.966/11.984."
   signed_size     | "This takes no sign. Its direction says whether it opens or closes the gap."
   signed_finest   | "This takes no sign. It's the same over and under."
   zero            | "No shop can hold zero. Enter 0.001 or more."
   too_long        | "That can be at most 10000 mm."
   gap_too_wide    | "That has to be within 5000 mm of zero."
   below_smallest  | "That can't be less than the smallest gap."
+  unused_limits   | "Press Enter to use these limits."
   not_limits      | "Type limits as 11.966/11.984, or as 12 −0.016/−0.034."
   fraction        | "That could be a fraction. Use decimals, as in 0.375 for a size or 3.0/8.0 for limits."
   signed_limit    | "A limit takes no sign. Deviations follow a size and a space, as in 0 +0.010/−0.010."

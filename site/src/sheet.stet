@@ -3,8 +3,9 @@
 import json { Json }
 import extra/sortable/moves { Move }
 import ./chain { Direction, Finest, Length, Part, most_parts }
+import ./drawn { centered, read_limits }
 import ./fit { Gap, Required }
-import ./millimeters { Mistake, entry, read_finest, read_gap, read_length }
+import ./millimeters { Mistake, entry, is_signed, read_finest, read_gap, read_length }
 
 // A row keeps its id, and so its letter, wherever it's moved.
 pub type Id = Int where 0 <= it < most_parts
@@ -79,11 +80,28 @@ pub fn Row.enter(edit self, measure: Measure, text: Str) {
 pub fn Row.mistake(self, measure: Measure) -> Mistake? {
   claim (result is none) == (@length(measure) is not none)
 
-  _ = read_length(@entry(measure)) catch mistake {
-    return if mistake == :signed and measure == :size { :signed_size } else { mistake }
+  text = @entry(measure)
+  _ = read_length(text) catch mistake {
+    return match measure {
+      :size if text.has('/') => limits_mistake(text)
+      :size if mistake == :signed => :signed_size
+      :over | :under if text.has('/') and is_signed(text) => :signed
+      else => mistake
+    }
   }
 
   none
+}
+
+// Even limits that can be read withhold the answer, until they've been used.
+fn limits_mistake(text: Str) -> Mistake {
+  _ = read_limits(text) catch mistake { return mistake }
+  :unused_limits
+}
+
+// What the row would become, if its size holds a drawing's limits.
+pub fn Row.drawn_part(self) -> Part? {
+  centered(read_limits(@size), @direction) catch _ { none }
 }
 
 pub fn Row.length(self, measure: Measure) -> Length? {
@@ -216,6 +234,12 @@ pub fn Sheet.with_part(self, id: Id, part: Part) -> Sheet {
   var changed = copy self
   changed.change_row(id, row => row.set_part(part))
   changed
+}
+
+// The same sheet, with the limits in this row's size written out as its three numbers.
+pub fn Sheet.with_limits_used(self, id: Id) -> Sheet {
+  part = @rows.first_where(row => row.id == id)?.drawn_part() else return self
+  @with_part(id, part)
 }
 
 // The same sheet, with a part for each row, in order. A row that has its part already is left

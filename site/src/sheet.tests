@@ -1,5 +1,6 @@
 import extra/sortable/moves { Place }
 import ./examples
+import ./samples { knee }
 
 test "a new row takes the first free letter, and goes at the end" {
   var sheet = examples.fixture
@@ -62,6 +63,26 @@ test "a finest tolerance that's a mistake is left as it was typed" {
   )
   sheet = Sheet { finest_tolerance: typed }
   expect sheet.finest() is none and sheet.finest_mistake() == mistake and sheet.tidied() == sheet
+}
+
+test "limits in a size withhold its part, outlast tidying, and replace over and under when used" {
+  typed = Row { id: 7, name: " Bore", direction: :opens, size: " 12/12.018", under: "x" }
+  sheet = Sheet { ..knee, rows: [knee.rows[4], typed, Row { id: 0, size: "1.0/2.0" }] }
+  expect typed.mistake(:size) == :unused_limits and typed.length(:size) is none
+  expect sheet.tidied() == sheet
+  used = Row { ..typed, size: "12.009", over: "0.009", under: "0.009" }
+  expect sheet.with_limits_used(7) == Sheet { ..sheet, rows: [sheet.rows[0], used, sheet.rows[2]] }
+}
+
+test "there's nothing to use in a plain size, a mistake, another field or a missing row" {
+  row = Row { id: 0, size: each("12", "", "3/8", "12.0/"), over: "0.01/0.02", under: "1 +1/0" }
+  sheet = Sheet { rows: [row] }
+  expect row.drawn_part() is none and sheet.with_limits_used(each(0, 1)) == sheet
+}
+
+test "signed deviations in over or under get the advice that points to the size" {
+  row = Row { id: 0, size: "12", over: "-0.016/-0.034", under: " +0.018/0" }
+  expect row.mistake(:over) == :signed and row.mistake(:under) == :signed
 }
 
 type Position = Int where 0 <= it < 6
