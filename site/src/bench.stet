@@ -148,6 +148,8 @@ pub fn finish_typing() {
   if @current.tidied() != @current { save(@current.tidied()) }
 }
 
+pub fn use_limits(id: Id) { change(it => it = it.with_limits_used(id)) }
+
 pub fn flip(id: Id) {
   change(it => it.change_row(id, row => row.direction = row.direction.opposite()))
 }

@@ -51,6 +51,16 @@ test "the printout shows which parts are fixed, under a heading" {
   expect marks.all(it => heading.x <= it.x and it.x + it.width <= heading.x + heading.width)
 }
 
+test "limits that haven't been used are printed whole, without their button" {
+  set_time_limit(120s)
+  var typed = copy samples.pin_in_hole
+  typed.rows[1].size = "11.966/11.984"
+  tab = printed(typed)
+  expect tab.texts(css(".limits > *")) == ["11.966/11.984"]
+  tab.set_printing(false)
+  expect tab.texts(css(".limits > *")) == ["11.966/11.984", "Use 11.975 ±0.009"]
+}
+
 // Some of these words are longer than a line.
 fn drawn_words(edit dice: random.Rng) -> Text {
   List

@@ -51,6 +51,16 @@ pub const odd_bands = Sheet {
   ],
 }
 
+pub const pin_in_hole = Sheet {
+  title: "Pin in a hole",
+  smallest_gap: "0.010",
+  largest_gap: "0.060",
+  rows: [
+    Row { id: 0, name: "Hole", direction: :opens, size: "12.000", over: "0.018", under: "0.000" },
+    Row { id: 1, name: "Pin", size: "12.000", over: "0.010", under: "0.010" },
+  ],
+}
+
 // Its load cell and its bearing are bought.
 pub const knee = Sheet {
   title: "Knee fixture",

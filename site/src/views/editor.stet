@@ -4,6 +4,7 @@ import extra/sortable { Sortable }
 import ../bench
 import ../chain { most_parts }
 import ../millimeters { Mistake }
+import ../proposal { callout }
 import ../sheet { End, Measure, Row, letter }
 import ../wording
 import ./tag { Tag }
@@ -94,6 +95,7 @@ view RowFields(row: Row) {
         text={row.entry(measure)}
         mistake={row.mistake(measure)}
         on.enter={bench.set_measure(row.id, measure, value)}
+        on.use_limits={bench.use_limits(row.id)}
       />
     }
     <FixedMark row={row}/>
@@ -115,9 +117,20 @@ view RowFields(row: Row) {
         <Icon name={icons.x}/>
       </button>
     </div>
+    <TypedLimits row={row}/>
     for measure in Measure.all {
       <Advice label={measure.label} mistake={row.mistake(measure)}/>
     }
+  </div>
+}
+
+// The field is too narrow for limits, so they're shown whole, to be checked against the drawing.
+view TypedLimits(row: Row) {
+  part = row.drawn_part() else return
+
+  <div class="limits" role="group" aria-label="Limits of {row.title()}">
+    <span>{row.size}</span>
+    <button class="primary" on.click={bench.use_limits(row.id)}>"Use {callout(part)}"</button>
   </div>
 }
 
@@ -188,6 +201,7 @@ pub view LengthField(
   sign: Str = "",
   may_be_negative: Bool = false,
   on.enter: Text,
+  on.use_limits,
 ) {
   <div class="length" class.blank={mistake == :blank}>
     <span aria-hidden="true">{sign}</span>
@@ -200,7 +214,9 @@ pub view LengthField(
       spellcheck="false"
       value={text}
       on.input={on.enter(value)}
-      on.keydown.enter={bench.finish_typing()}
+      on.keydown.enter={
+        if mistake == :unused_limits { on.use_limits() } else { bench.finish_typing() }
+      }
       on.blur={if not is_caret_in_a_length() { bench.finish_typing() }}
     />
   </div>
@@ -218,5 +234,5 @@ view Advice(label: Str, mistake: Mistake?) {
   }
 }
 
-// A field that's only waiting to be filled in isn't scolded.
-fn is_wrong(mistake: Mistake?) -> Bool { mistake is some(found) and found != :blank }
+// A field that's only waiting to be filled in, or for its limits to be used, isn't scolded.
+fn is_wrong(mistake: Mistake?) -> Bool { mistake is not (none | some(:blank | :unused_limits)) }

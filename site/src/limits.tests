@@ -1,0 +1,194 @@
+// Typing a part's limits in its size, on the page.
+import test_tabs { BrowserTab, css, open_tab }
+import ./link
+import ./samples { knee, pin_in_hole }
+import ./sheet { Measure, Sheet }
+
+with test_tabs
+
+fn opened(sheet: Sheet = pin_in_hole) -> BrowserTab { open_tab("/#{link.fragment_for(sheet)}") }
+
+fn buttons(tab: BrowserTab) -> List<Text> { tab.texts(css(".limits button")) }
+
+fn numbers(tab: BrowserTab, name: Str) -> List<Text> {
+  Measure.all.map(measure => tab.value("{measure.label} of {name}"))
+}
+
+fn verdict(tab: BrowserTab) -> List<Text> { tab.texts(css(".verdict h2, .verdict p")) }
+
+fn figures(tab: BrowserTab) -> List<Text> { tab.texts(css(".figures dd")) }
+
+fn copy_link(tab: BrowserTab) -> Text {
+  tab.click("Copy link")
+  "/#{(tab.copied() else "").cut('#').1 else panic("no link was copied")}"
+}
+
+const waiting: List<Text> = ["No answer yet", "Size of Pin: Press Enter to use these limits."]
+
+test "Enter uses the limits, and one undo brings back what was typed" {
+  tab = opened()
+  expect figures(tab)[0] == "−0.010 to 0.028" and buttons(tab) == []
+  tab.type("Size of Pin", "12 -0.016/-0.034")
+  expect verdict(tab) == waiting and buttons(tab) == ["Use 11.975 ±0.009"]
+  expect tab.count(css(".advice, [aria-invalid=true]")) == 0
+  tab.press("enter")
+  expect numbers(tab, "Pin") == ["11.975", "0.009", "0.009"] and buttons(tab) == []
+  expect verdict(tab)[0] == "Guaranteed to fit" and tab.is_focused("Size of Pin")
+  expect figures(tab)[0] == "0.016 to 0.052" and figures(tab)[4] == "0.025"
+  tab.click("Undo")
+  expect numbers(tab, "Pin") == ["12 -0.016/-0.034", "0.010", "0.010"]
+  expect buttons(tab) == ["Use 11.975 ±0.009"]
+  tab.click("Redo")
+  expect numbers(tab, "Pin") == ["11.975", "0.009", "0.009"]
+}
+
+test "the button uses the limits, however they're written" {
+  typed = each("11.966/11.984", "11.984 / 11.966", "11,9660/11,9840", "12 −0.034/−0.016")
+  tab = opened()
+  tab.type("Size of Pin", typed)
+  tab.click("Use 11.975 ±0.009")
+  expect numbers(tab, "Pin") == ["11.975", "0.009", "0.009"] and buttons(tab) == []
+  expect verdict(tab)[0] == "Guaranteed to fit"
+  expect figures(tab)[0] == "0.016 to 0.052" and figures(tab)[4] == "0.025"
+  tab.click("Undo")
+  expect numbers(tab, "Pin") == [typed, "0.010", "0.010"]
+}
+
+test "both limits may lie above the size" {
+  tab = opened()
+  tab.type("Size of Pin", "12 +0.030/+0.012")
+  tab.click("Use 12.021 ±0.009")
+  expect numbers(tab, "Pin") == ["12.021", "0.009", "0.009"]
+  expect verdict(tab)[0] == "Can't fit" and figures(tab)[0] == "−0.030 to 0.006"
+}
+
+test "a hole that's centered still opens the gap, and moves only the nominal gap" {
+  tab = opened()
+  expect figures(tab)[4] == "0.000"
+  tab.type("Size of Hole", each("12 +0.018/0", "12 +0.018/-0", "12/12.018"))
+  tab.click("Use 12.009 ±0.009")
+  expect tab.is_visible("Hole opens the gap")
+  expect figures(tab)[0] == "−0.010 to 0.028" and figures(tab)[4] == "0.009"
+}
+
+test "limits that are an odd number of microns apart keep the worst case exact" {
+  tab = opened()
+  tab.type("Size of Hole", "12 +0.025/0")
+  tab.click("Use 12.012 +0.013 −0.012")
+  expect numbers(tab, "Hole") == ["12.012", "0.013", "0.012"]
+  expect figures(tab)[0] == "−0.010 to 0.035"
+}
+
+test "limits replace a blank or a mistake in over and under" {
+  tab = opened()
+  tab.click("Add a dimension")
+  tab.type("Under of Dimension C", "x")
+  tab.type("Size of Dimension C", "0 +0.010/-0.010")
+  tab.click("Use 0.000 ±0.010")
+  expect numbers(tab, "Dimension C") == ["0.000", "0.010", "0.010"]
+  expect figures(tab)[0] == "−0.020 to 0.038"
+  tab.type("Size of Dimension C", "0.02/0.02")
+  tab.click("Use 0.020 ±0.000")
+  expect verdict(tab)[0] == "Can't fit" and figures(tab)[0] == "−0.030 to 0.008"
+}
+
+test "anything else with a slash gets advice and no button, and Enter leaves it" {
+  tab = opened()
+  for (typed, start) in [
+    ("3/8", "That could be a fraction."),
+    ("1 1/2", "A deviation needs a plus or a minus"),
+    ("12 0.016/0.034", "A deviation needs a plus or a minus"),
+    ("11.966/", "Type limits as"),
+    ("11.966/11.975/11.984", "Type limits as"),
+    ("-0.010/0.010", "A limit takes no sign."),
+    ("11,966/11,984", "That comma could mark thousands"),
+    ("0 -0.004/-0.010", "The middle of these limits can't be below zero."),
+    ("10000 +0.020/0", "The middle of these limits can be at most 10000 mm."),
+  ] {
+    tab.type("Size of Pin", typed)
+    tab.press("enter")
+    expect tab.texts(css(".advice")) is [advice] and advice.starts_with("Size: {start}")
+    expect buttons(tab) == [] and numbers(tab, "Pin") == [typed, "0.010", "0.010"]
+    expect verdict(tab)[0] == "No answer yet"
+  }
+}
+
+test "no other field takes limits" {
+  field = each("Over of Pin", "Under of Pin", "Smallest gap", "Largest gap", "Finest tolerance")
+  tab = opened()
+  if field == "Finest tolerance" { tab.click("Share tolerance") }
+  tab.type(field, "0.010/0.020")
+  tab.press("enter")
+  expect tab.texts(css(".advice")) is [advice]
+    and advice.ends_with("Enter a number of millimeters, such as 12.5.")
+  expect buttons(tab) == [] and tab.value(field) == "0.010/0.020"
+  expect tab.value("Size of Pin") == "12.000"
+}
+
+test "limits wait through leaving the field, Enter in another, a reload and a link" {
+  tab = opened()
+  tab.type("Size of Pin", "11.966/11.984")
+  tab.click("Name of A")
+  tab.press_in(each("Over of Pin", "Size of Hole"), "enter")
+  expect_waiting(tab)
+  tab.reload()
+  expect_waiting(tab)
+  expect_waiting(open_tab(copy_link(tab), browser: "theirs"))
+}
+
+fn expect_waiting(tab: BrowserTab) {
+  expect numbers(tab, "Pin") == ["11.966/11.984", "0.010", "0.010"]
+  expect buttons(tab) == ["Use 11.975 ±0.009"] and verdict(tab) == waiting
+}
+
+test "each row's button uses only its own limits" {
+  tab = opened()
+  tab.type("Size of Pin", "11.966/11.984")
+  tab.type("Size of Hole", "12/12.018")
+  expect buttons(tab) == ["Use 12.009 ±0.009", "Use 11.975 ±0.009"]
+  tab.click("Use 12.009 ±0.009")
+  expect numbers(tab, "Hole") == ["12.009", "0.009", "0.009"]
+  expect_waiting(tab)
+}
+
+test "a fixed part stays fixed, and nothing but its numbers and the nominal gap changes" {
+  tab = opened(knee)
+  before = figures(tab)
+  expect (before[0], before[2], before[4]) == ("0.005 to 0.465", "0.133 to 0.337", "0.125")
+  tab.type("Size of Bearing", "15 0/-0.12")
+  tab.press("enter")
+  expect figures(tab)[..4] == before[..4] and figures(tab)[4] == "0.185"
+  expect tab.is_checked("Fixed: Bearing")
+  var after = copy knee
+  (after.rows[4].size, after.rows[4].over, after.rows[4].under) = ("14.940", "0.060", "0.060")
+  expect copy_link(tab) == "/#{link.fragment_for(after)}"
+}
+
+test "on a phone, the limits and the button are whole, and the keypad is still the numbers" {
+  set_time_limit(120s)
+  tab = opened()
+  tab.resize(each(320, 390), 740)
+  for (typed, label) in [
+    ("12 -0.016/-0.034", "Use 11.975 ±0.009"),
+    ("9999.000 +9999.001 / -9999.000", "Use 9999.000 +9999.001 −9999.000"),
+  ] {
+    tab.type("Size of Pin", typed)
+    expect tab.texts(css(".limits > *")) == [typed, label]
+    expect not tab.overflows_horizontally(css("html, .limits, .limits > *"))
+    place = tab.bounding_box(label)
+    expect place.height >= 44.0
+    expect not tab.bounding_boxes(css(".rows input, .actions")).any(other => other.overlaps(place))
+  }
+
+  expect tab.attribute("Size of Pin", "inputmode") == "decimal"
+}
+
+test "a double click on the button does nothing to the next row" {
+  set_time_limit(120s)
+  tab = opened()
+  tab.resize(1280, 800)
+  tab.type("Size of Hole", "12/12.018")
+  place = tab.bounding_box("Use 12.009 ±0.009")
+  tab.click("Use 12.009 ±0.009")
+  expect not tab.bounding_boxes(css(".rows button, .fixed")).any(other => other.overlaps(place))
+}
