@@ -8,6 +8,8 @@ with test_tabs
 type Step =
   | over
   | under
+  | two_limits
+  | deviations
   | require_gap
   | flip
   | remove
@@ -109,6 +111,23 @@ fn share(tab: BrowserTab, edit model: Model, is_guaranteed: Bool) {
   expect badge == "Guaranteed to fit" or (not is_guaranteed and badge.starts_with("Likely"))
 }
 
+fn deviation(microns: Int) -> Text { "{if microns > 0 { "+" } else { "" }}{written(microns)}" }
+
+// Types two limits for a piece, and finds their middle by stepping in from both of them.
+fn type_limits(tab: BrowserTab, edit piece: Piece, typed: Str, first: Int, second: Int) {
+  tab.type("Size of {piece.name}", typed)
+  (low, high) = (min(first, second), max(first, second))
+  var size = low, above = high
+  while size + 1 < above { (size, above) = (size + 1, above - 1) }
+  (piece.size, piece.over, piece.under) = (size, high - size, size - low)
+
+  var shown = copy piece
+  shown.redraw(tab.texts(css(".limits button"))[0].words().list()[1..])
+  expect shown == piece
+  tab.press("enter")
+  expect tab.is_checked("Fixed: {piece.name}") == piece.is_fixed
+}
+
 fn take_step(tab: BrowserTab, edit model: Model, step: Step, edit dice: random.Rng) {
   (at, microns) = (dice.below(model.pieces.size), dice.below(100))
   piece = copy model.pieces[at]
@@ -120,6 +139,17 @@ fn take_step(tab: BrowserTab, edit model: Model, step: Step, edit dice: random.R
     :under => {
       tab.type("Under of {piece.name}", "{microns}e-3")
       model.pieces[at].under = microns
+    }
+    :two_limits | :deviations => {
+      (first, second) = (microns - 50, dice.below(100) - 50)
+      limits = (piece.size + first, piece.size + second)
+      typed = if step == :two_limits {
+        "{written(limits.0)}/{written(limits.1)}"
+      } else {
+        "{written(piece.size)} {deviation(first)}/{deviation(second)}"
+      }
+
+      type_limits(tab, edit model.pieces[at], typed, limits.0, limits.1)
     }
     :require_gap => {
       // The limits follow the chain about, or most runs would soon only say "Can't fit".
