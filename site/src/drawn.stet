@@ -32,6 +32,10 @@ fn read_pair(text: Str) -> (Int, Int) {
 // The part that's machined to the middle of these limits. If they're an odd number of microns
 // apart, an equal tolerance would move one of them and so the worst case, so over takes the extra.
 pub fn centered(limits: Drawn, direction: Direction) -> Part {
+  claim result.direction == direction
+  claim result.size - result.under == limits.low and result.size + result.over == limits.high
+  claim result.over - result.under == (limits.high - limits.low) % 2
+
   under = limits.width() / 2
   Part { direction, size: limits.low + under, over: limits.width() - under, under }
 }

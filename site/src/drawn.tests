@@ -60,7 +60,9 @@ test "a part is centered, and an odd micron goes to over" {
 }
 
 test "any two limits come back from the part" (first: Length, second: Length) {
-  part = centered(read_limits("{entry(first)}/{entry(second)}"), :opens)
+  typed = "{entry(first)}/{entry(second)}"
+  expect read_length(typed) fails Mistake.not_a_number
+  part = centered(read_limits(typed), :opens)
   expect (part.tightest(), part.loosest()) == (min(first, second), max(first, second))
   expect part.over - part.under == (first + second) % 2
 }
@@ -77,6 +79,7 @@ test "any size and deviations come back from the part, unless their middle is ou
   second: Deviation,
 ) {
   typed = "{entry(size)} {signed(first)}/{signed(second)}"
+  expect read_length(typed) fails Mistake.not_a_number
   middle = F64(size) + F64(first + second) / 2.0
   if middle < 0.0 {
     expect read_limits(typed) fails Mistake.middle_negative

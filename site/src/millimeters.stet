@@ -105,3 +105,14 @@ proof fn an_entry_reads_back(microns: Int) {
   prove not text.is_blank()
   prove text.replace("−", "-") == text
 }
+
+// How the page writes a length: with decimals, and with nothing that could split it or be a sign.
+pub proof fn a_length_is_written_plainly(length: Length) {
+  spec text = entry(length)
+  claim mm(length) == text and text.trim() == text and text.size > 0
+  claim every c in text.bytes { c is '0'..='9' | '.' }
+  claim has_decimals(text)
+
+  an_entry_reads_back(length)
+  prove every c in text.bytes { c is '0'..='9' | '.' }
+}

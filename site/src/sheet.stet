@@ -101,6 +101,12 @@ fn limits_mistake(text: Str) -> Mistake {
 
 // What the row would become, if its size holds a drawing's limits.
 pub fn Row.drawn_part(self) -> Part? {
+  // The page says to press Enter exactly when there's a button, and never has an answer then.
+  claim (result is not none) == (@mistake(:size) == :unused_limits)
+  claim if result is not none { @part() is none }
+  claim if @length(:size) is none { (result is not none) == (read_limits(@size) succeeds) }
+
+  if @length(:size) is not none { return none }
   centered(read_limits(@size), @direction) catch _ { none }
 }
 
@@ -120,7 +126,7 @@ pub fn Row.part(self) -> Part? {
 
 pub fn Row.set_part(edit self, part: Part) {
   claim @part() == part and @id == old @id and @name == old @name
-  claim @is_fixed == old @is_fixed
+  claim @is_fixed == old @is_fixed and @spells(part)
 
   // The row holds text, so each of the three numbers has to survive being written out.
   proof millimeters.a_length_reads_back(part.size)
@@ -128,6 +134,10 @@ pub fn Row.set_part(edit self, part: Part) {
   proof millimeters.a_length_reads_back(part.under)
   @direction = part.direction
   (@size, @over, @under) = (entry(part.size), entry(part.over), entry(part.under))
+}
+
+pub spec fn Row.spells(self, part: Part) -> Bool {
+  @size == entry(part.size) and @over == entry(part.over) and @under == entry(part.under)
 }
 
 // The two ends of the required gap.
@@ -225,6 +235,7 @@ pub fn Sheet.with_part(self, id: Id, part: Part) -> Sheet {
       changed == row
     } else {
       changed.part() == part
+        and changed.spells(part)
         and changed.id == id
         and changed.name == row.name
         and changed.is_fixed == row.is_fixed
