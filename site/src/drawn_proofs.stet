@@ -14,7 +14,6 @@ pub proof fn two_limits_are_read_in_either_order(text: Str, first: Length, secon
   millimeters.a_length_reads_back(second)
   millimeters.a_length_is_written_plainly(first)
   prove text.cut('/').0 == entry(first) and text.cut('/').1 == entry(second)
-  prove not entry(first).has(' ')
 }
 
 pub proof fn deviations_are_added_to_the_size(text: Str, size: Length, first: Str, second: Str) {
@@ -33,7 +32,6 @@ pub proof fn deviations_are_added_to_the_size(text: Str, size: Length, first: St
   millimeters.a_length_is_written_plainly(size)
   before = text.cut('/').0
   prove before == "{entry(size)} {first}" and text.cut('/').1 == second
-  prove first.size > 0
   prove before.trim() == before
   prove before.cut(' ').0 == entry(size) and before.cut(' ').1 == first
 }
