@@ -1,8 +1,9 @@
 // Typing a part's limits in its size, on the page.
 import test_tabs { BrowserTab, css, open_tab }
+import ./chain { most_parts }
 import ./link
 import ./samples { knee, pin_in_hole }
-import ./sheet { Measure, Sheet }
+import ./sheet { Measure, Row, Sheet }
 
 with test_tabs
 
@@ -191,4 +192,13 @@ test "a double click on the button does nothing to the next row" {
   place = tab.bounding_box("Use 12.009 ±0.009")
   tab.click("Use 12.009 ±0.009")
   expect not tab.bounding_boxes(css(".rows button, .fixed")).any(other => other.overlaps(place))
+}
+
+test "a full sheet of the widest limits is still exact once they've been used" {
+  set_time_limit(120s)
+  rows = List.filled_by(most_parts, id => Row { id, size: "10000 +9999.999/-10000" })
+  tab = opened(Sheet { rows, smallest_gap: "-5000", largest_gap: "5000" })
+  expect buttons(tab) == List.filled(most_parts, "Use 9999.999 +10000.000 −9999.999")
+  for row in rows { tab.press_in("Size of {row.title()}", "enter") }
+  expect buttons(tab) == [] and figures(tab)[0] == "−1039999.948 to 0.000"
 }
