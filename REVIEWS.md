@@ -55,3 +55,47 @@ README.md names each of these, and none counts as a bug.
   the gap, Pin 11.990 ±0.005 and Runout 0 ±0.010, which close it, and a gap of 0.050 to 0.100.
   Runout would fit from −0.075 to −0.045, which no row can hold. Solve says "No tolerance would do",
   since "it would have to be shorter than nothing", though an offset may be.
+
+## 2027-01-09, second review, at 57dabe6
+
+One more bug, which takes no crash. Again I found no wrong figure, verdict or offer for a stack-up.
+
+### What I tried
+
+I looked where the first review hadn't. All of it was on the built site in Chromium, with touch only
+emulated. I didn't try the first review's bug again, and have no new question for the owner.
+
+- 150 drawn sheets of up to 52 rows, with sizes and tolerances of up to 10 m, against exact
+  arithmetic of my own. I compared the figures, margins, ranking, "Expected not to fit", Tightest
+  and Loosest, and the "Or ±" offers, and checked that each offer fits and earns its badge.
+- Moving rows by mouse, keys and touch, and undoing in the middle of a drag.
+- Double clicks and taps that open the solver with an offer under the pointer. Holding Enter on
+  Solve, Remove and Delete. Changing the solver's dimension and then taking its offer.
+- Ctrl+Z in the title after opening another stack-up. Back and Forward around a link, and back to
+  Fixed marks that another tab had changed, with and without the browser's page cache.
+- Storage that's blocked or cut short, which both warn, and odd characters in names and numbers.
+- Links with a query or an escaped `=`, one that loads while another tab is typing, and two at once.
+
+### Bug: when two links load together, both tabs show the same one, and the other isn't kept
+
+**Input.**
+
+1. Make two links. In each, Hole 12.000 +0.018 −0.000 opens the gap, Pin closes it, and the gap must
+   be 0.010 to 0.060. "Pin 11.975" has a Pin of 11.975 ±0.009, and "Pin 12.021" one of 12.021 ±0.009.
+2. Put both on another page, as in a colleague's message. To stand for a slow connection, have the
+   server wait one second before it sends the site's script.
+3. In a new browser profile, Ctrl+click the first link, and 0.6 seconds later the second.
+
+**Right answer.** One tab shows "Pin 11.975" and "Guaranteed to fit", the other shows "Pin 12.021" and
+"Can't fit", and the menu lists both. Each tab says that it has opened its link, and README.md says
+that each tab keeps its own stack-up open.
+
+**What it did.** Both tabs showed the same stack-up, and which one varied. At worst, the notice read
+"Opened “Pin 12.021” from the link." over "Pin 11.975" and **"Guaranteed to fit"**, though no
+assembly in that link fits. The other stack-up wasn't in the menu, even after a reload, and nothing
+warned of it. Someone who opens two versions of a design to compare them sees one of them twice.
+
+It happened in 8 runs of 8, and in 8 of 8 with a wait of two seconds and clicks a second apart. It
+needs no slow server if the two tabs are opened at the same moment: that failed in 15 runs of 16, in
+a profile that already had saved work, which was kept. With no wait at the server, links that were
+opened 0.05 seconds or more apart were always right.
