@@ -1,4 +1,5 @@
-import test_tabs { css, open_tab }
+import json
+import test_tabs { BrowserTab, css, open_blank_tab, open_tab }
 import ./examples
 import ./sheet { Sheet }
 
@@ -39,4 +40,33 @@ test "a link that's cut short is reported" {
   tab = open_tab("/#{link.fragment_for(examples.all[2]).first_bytes(101)}")
   expect tab.is_visible("That link is damaged or cut short, so it wasn't opened.")
   expect tab.value("Title") == "Implant test fixture"
+}
+
+// Saves these as a page did while all stack-ups shared one key.
+fn store_all(tab: BrowserTab, sheets: [Sheet]) {
+  entries =
+    List.filled_by(sheets.size, id => "\{\"id\": {id}, \"sheet\": {json.encode(sheets[id])}}")
+  shelf = "\{\"entries\": [{entries.join(", ")}], \"next_id\": {sheets.size}, \"last_opened\": 0}"
+  tab.store(:unsent, "stack-ups", shelf)
+}
+
+// After a crash, the page first finds an older text or none, and the latest comes back a moment
+// later.
+test "a link stays open and saved, beside whatever earlier work comes back after it" {
+  set_time_limit(120s)
+  (jig, vise, clamp) = (Sheet { title: "Jig" }, Sheet { title: "Vise" }, Sheet { title: "Clamp" })
+  found: List<Sheet> = each([], [jig], [jig, vise])
+  latest: List<Sheet> = each([clamp], [jig, clamp], [clamp, Sheet { title: "Gauge" }, jig])
+  shared = each(examples.all[2], examples.fixture, vise)
+  tab = open_blank_tab()
+  if not found.is_empty() { store_all(tab, found) }
+  tab.visit("/#{link.fragment_for(shared)}")
+  expect tab.is_visible("Opened “{shared.title}” from the link.")
+  store_all(tab, latest)
+  for _ in 0..2 {
+    expect tab.value("Title") == shared.title
+    tab.click("Stack-ups")
+    expect tab.texts(css("[role=menuitemradio]")) == (latest + [shared]).map(it => it.title)
+    tab.reload()
+  }
 }

@@ -62,8 +62,11 @@ class Browser {
       detached: true,
       stdio: ["ignore", "ignore", "ignore", "pipe", "pipe"],
     })
+
+    // Killing the browser resets both pipes.
+    for (const pipe of this.process.stdio.slice(3)) pipe.on("error", () => {})
     let rest = ""
-    this.process.stdio[4].setEncoding("utf8").on("error", () => {}).on("data", text => {
+    this.process.stdio[4].setEncoding("utf8").on("data", text => {
       const messages = (rest + text).split("\0")
       rest = messages.pop()
       for (const message of messages.map(it => JSON.parse(it))) this.replies.get(message.id)?.(message)
@@ -149,11 +152,16 @@ class Tab {
     return lines
   }
 
-  async choose(line) {
+  click(selector, text) {
+    return this.waitFor(text, (among, it) => {
+      const found = [...document.querySelectorAll(among)].find(other => other.textContent.trim() === it)
+      found?.click()
+      return !!found
+    }, selector, text)
+  }
+
+  async choose(item) {
     await this.openMenu()
-    await this.run(it => {
-      [...document.querySelectorAll("[role=menuitemradio]")].find(found => found.textContent.trim() === it).click()
-    }, line)
-    await this.waitFor(line, it => document.querySelector('[aria-label="Title"]').value === it, line)
+    await this.click("[role^=menuitem]", item)
   }
 }

@@ -13,7 +13,8 @@ function pinInHole(title, size, tolerance, verdict, worst) {
 }
 
 export const nominal = pinInHole("Pin in a hole", "12.000", "0.010", "Too many won't fit", "−0.010 to 0.028")
-export const thin = pinInHole("Pin 11.975", "11.975", "0.009", "Guaranteed to fit", "0.016 to 0.052")
+export const fitting = title => pinInHole(title, "11.975", "0.009", "Guaranteed to fit", "0.016 to 0.052")
+export const thin = fitting("Pin 11.975")
 export const thick = pinInHole("Pin 12.021", "12.021", "0.009", "Can't fit", "−0.030 to 0.006")
 
 export async function follow(tab, site, link) {
