@@ -22,6 +22,9 @@ const commands = [
 view Page() {
   var listener = shortcuts.Listener()
 
+  // Until the saved stack-ups have been read, any verdict could be another one's.
+  if bench.is_loading { return }
+
   <div
     class="app"
     on.keydown={if @listener.press(event, commands) is some(direction) { bench.travel(direction) }}

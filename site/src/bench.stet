@@ -5,19 +5,45 @@ import extra/undo { History }
 import widgets/toasts
 import ./chain { Chain, Part }
 import ./examples
+import ./old_shelf { OldShelf }
 import ./sheet { End, Id, Measure, Sheet }
-import ./shelf { Entry, Shelf }
+import ./shelf { Entry, Record, Shelf, id_count }
 import ./stackup
 
-// Only the area :unsent outlasts a crash. Earlier builds saved in :local, so what they left there
-// stands in until the first save.
-live saved_earlier = storage.slot("stack-ups", Shelf(examples.fixture))
+live changed = storage.records<Record>("changed", on.outside_change: start_afresh())
+live linked = storage.records<Record>("linked", on.outside_change: start_afresh())
 
-live saved =
-  storage.slot("stack-ups", @saved_earlier.value, area: :unsent, on.outside_change: start_afresh())
+// Earlier builds saved in :unsent, and the first of them in :local. Neither is written any more.
+live earliest = storage.slot("stack-ups", OldShelf(examples.fixture))
 
+live earlier =
+  storage.slot("stack-ups", @earliest.value, area: :unsent, on.outside_change: take_in_earlier())
+
+live shelf = Shelf {
+  changed: by_id(@changed.all),
+  earlier: @earlier.value.entries,
+  linked: by_id(@linked.all),
+}
+
+fn by_id(records: Map<Text, Record>) -> Map<Int, Record> {
+  Map.of(records.values(), it => (it.id, it))
+}
+
+pub live is_loading = @changed.is_loading or @linked.is_loading
+pub live is_saving_link = not @linked.is_saved and not @linked.has_failed
+
+live has_unreadable_records = @changed.is_unavailable
+  or @linked.is_unavailable
+  or @changed.unreadable.size + @linked.unreadable.size > 0
+
+live is_earlier_unreadable =
+  @earlier.is_unreadable or (@earlier.found is none and @earliest.is_unreadable)
+
+// What an earlier build left unreadable is only reported until the first change.
 task report_unreadable {
-  run while @saved.is_unreadable or (@saved.found is none and @saved_earlier.is_unreadable)
+  run while not @is_loading
+    and (@has_unreadable_records
+      or (@is_earlier_unreadable and @changed.all.is_empty()))
 
   toasts.show(
     "Your saved stack-ups couldn't be read. Their text is still in this browser's storage.",
@@ -29,7 +55,11 @@ task report_unreadable {
 // Each tab has a stack-up of its own open, so that two can be compared, and keeps it through a
 // reload. Only a new tab starts on the one that was opened last.
 live remembered_id = storage.slot<Int?>("open-stack-up", none, area: :session)
-var open_id = @remembered_id.value else @saved.value.last_opened
+live last_opened = storage.slot<Int?>("last-opened", none)
+var open_id = @remembered_id.value else @last_opened.value else @earlier.value.last_opened
+
+// The stack-up that a link opened, until another is chosen.
+var followed: Entry? = none
 
 task remember_what_is_open {
   restart on @open_id
@@ -53,40 +83,66 @@ var typing_in: Field? = none
 pub live can_undo = @trails.get(@current_id)?.history.can_undo() else false
 pub live can_redo = @trails.get(@current_id)?.history.can_redo() else false
 
-pub live entries = @saved.value.entries
-pub live current_id = @saved.value.entry(@open_id).id
-pub live current = @saved.value.entry(@open_id).sheet
+// An empty sheet takes the place of the last one, so that there's always one to show.
+pub live entries = match @shelf.entries() {
+  [] => [Entry { id: @shelf.unused_id(id_count), sheet: Sheet {} }]
+  saved => saved
+}
+
+// If the open one has been deleted, it's the newest.
+live open_entry = @entries.first_where(it => it.id == @open_id) else @entries[@entries.size - 1]
+pub live current_id = @open_entry.id
+pub live current = @open_entry.sheet
 
 // These are none while any field can't be read.
 pub live ready = stackup.read(@current)
 pub live answer = @ready?.answer()
 
 pub fn open(id: Int) {
-  @saved.change(it => it.last_opened = id)
+  @last_opened.set(id)
   @open_id = id
+  @followed = none
   start_afresh()
 }
 
-pub fn add(sheet: Sheet) { open(@saved.change(it => it.add(sheet))) }
+pub fn add(sheet: Sheet) {
+  id = @shelf.unused_id(Random.below(id_count))
+  write(id, sheet)
+  open(id)
+}
 
 // Following a link a second time doesn't leave a second copy.
-pub fn open_or_add(sheet: Sheet) {
-  if @entries.first_where(it => it.sheet == sheet) is some(same) {
-    open(same.id)
-  } else {
-    add(sheet)
-  }
+pub fn follow_link(sheet: Sheet) {
+  id = @shelf.id_for_link(sheet)
+  if @shelf.sheet(id) is none { @linked.set("{id}", @shelf.record_for(id, sheet)) }
+  open(id)
+  @followed = Entry { id, sheet }
 }
 
 pub fn duplicate() { add(Sheet { ..@current, title: "{@current.name()}, copy" }) }
 
 pub fn delete(id: Int) {
-  @saved.change(it => it.delete(id))
+  write(id, none)
+  @linked.remove("{id}")
+  if @shelf.entries().is_empty() { write(@current_id, @current) }
   open(@current_id)
+}
+
+fn write(id: Int, take sheet: Sheet?) { @changed.set("{id}", @shelf.record_for(id, sheet)) }
+
+// After a crash, what an earlier build saved last comes back a moment after the page opens. A link
+// may by then have opened a stack-up that only seemed to be the same.
+fn take_in_earlier() {
+  if @followed is some(link) and not @shelf.changed.has(link.id) {
+    follow_link(link.sheet)
+  } else {
+    start_afresh()
+  }
 }
 
 // Catches up after another stack-up has been opened, or another tab has saved.
 fn start_afresh() {
+  if @is_loading { return }
   @open_id = @current_id
   @typing_in = none
   stop_solving()
@@ -99,21 +155,21 @@ fn start_afresh() {
 
 fn save(sheet: Sheet) {
   id = @current_id
-  @saved.change(it => it.save(id, sheet))
+  write(id, sheet)
   if edit @trails.get(id) is some(trail) { trail.sheet = sheet }
 }
 
 fn change(make_change: fn(edit Sheet), field: Field? = none) {
-  var changed = copy @current
-  make_change(edit changed)
-  if changed == @current { return }
+  var sheet = copy @current
+  make_change(edit sheet)
+  if sheet == @current { return }
   if field is none or field != @typing_in {
     (id, before) = (@current_id, @current)
     @trails.get_or_insert(id, Trail {}).history.record(before)
   }
 
   @typing_in = field
-  save(changed)
+  save(sheet)
 }
 
 pub type Travel = undo | redo

@@ -22,7 +22,11 @@ task open_shared_link {
 
   if not link.is_shared(router.fragment()) { return }
   if link.sheet_in(router.fragment()) is some(sheet) {
-    bench.open_or_add(sheet)
+    await until not bench.is_loading
+    bench.follow_link(sheet)
+
+    // The link stays in the address until it's on disk, so a reload before then opens it again.
+    await until not bench.is_saving_link
     toasts.show("Opened “{sheet.name()}” from the link.")
   } else {
     toasts.show(

@@ -36,6 +36,30 @@ test "opening a link twice adds it once" {
   expect tab.texts(css("[role=menuitemradio]")) == ["Implant test fixture", "Press-fit dowel"]
 }
 
+test "a link opens afresh once its stack-up has been changed or deleted" {
+  address = "/#{link.fragment_for(examples.all[2])}"
+  tab = open_tab(address)
+  tab.type("Title", "Mine now")
+  tab.visit(address)
+  tab.click("Stack-ups")
+  tab.click("Delete this one…")
+  tab.click("Delete")
+  tab.visit(address)
+  expect tab.value("Title") == "Press-fit dowel"
+  tab.click("Stack-ups")
+  expect tab.texts(css("[role=menuitemradio]"))
+    == ["Implant test fixture", "Mine now", "Press-fit dowel"]
+}
+
+test "a link is shown even if there's no room to save it, with a warning" {
+  tab = open_blank_tab()
+  tab.set_storage_full(true)
+  tab.visit("/#{link.fragment_for(examples.all[2])}")
+  expect tab.is_visible("Opened “Press-fit dowel” from the link.")
+  expect tab.value("Title") == "Press-fit dowel"
+  expect tab.has_text(css("[role=alert]"), "Your changes couldn't be saved on this device.")
+}
+
 test "a link that's cut short is reported" {
   tab = open_tab("/#{link.fragment_for(examples.all[2]).first_bytes(101)}")
   expect tab.is_visible("That link is damaged or cut short, so it wasn't opened.")
@@ -58,9 +82,8 @@ test "a link stays open and saved, beside whatever earlier work comes back after
   found: List<Sheet> = each([], [jig], [jig, vise])
   latest: List<Sheet> = each([clamp], [jig, clamp], [clamp, Sheet { title: "Gauge" }, jig])
   shared = each(examples.all[2], examples.fixture, vise)
-  tab = open_blank_tab()
-  if not found.is_empty() { store_all(tab, found) }
-  tab.visit("/#{link.fragment_for(shared)}")
+  if not found.is_empty() { store_all(open_tab("/"), found) }
+  tab = open_tab("/#{link.fragment_for(shared)}")
   expect tab.is_visible("Opened “{shared.title}” from the link.")
   store_all(tab, latest)
   for _ in 0..2 {

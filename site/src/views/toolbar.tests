@@ -3,7 +3,7 @@ import random
 import test_tabs { BrowserTab, TabStorageArea, css, open_blank_tab, open_tab, role }
 import ../link
 import ../sheet { Sheet }
-import ../shelf { Shelf }
+import ../shelf { Record }
 
 with test_tabs
 
@@ -33,11 +33,11 @@ test "a reload keeps the stack-up that's open, even half typed" {
   expect tab.is_visible("No answer yet")
 }
 
-// A page test can't kill the browser, so this looks in the one area that outlasts a crash.
+// A page test can't kill the browser, so this looks among the files, which outlast a crash.
 test "what's typed is saved where a crash can't take it" {
   tab = open_tab("/")
   tab.type("Title", "Reamer trial")
-  expect (tab.stored(:unsent, "stack-ups") else "").contains("Reamer trial")
+  expect (tab.stored_file("changed/0")?.text() else "").contains("Reamer trial")
 }
 
 test "stack-ups that an earlier build saved are still there, before and after a change" {
@@ -49,6 +49,36 @@ test "stack-ups that an earlier build saved are still there, before and after a 
   tab.type("Title", "Vise, rev B")
   tab.reload()
   expect listed(tab) == ["Jig", "Vise, rev B"]
+}
+
+test "an earlier build's stack-up stays deleted, and its tab keeps what it had open" {
+  tab = open_tab("/")
+  entries = `[{"id": 0, "sheet": {"title": "Jig"}}, {"id": 2, "sheet": {"title": "Vise"}}]`
+  tab.store(:unsent, "stack-ups", "\{\"entries\": {entries}, \"next_id\": 3, \"last_opened\": 2}")
+  tab.store(:session, "open-stack-up", "0")
+  tab.reload()
+  expect tab.value("Title") == "Jig"
+  choose(tab, "Delete this one…")
+  tab.click("Delete")
+  tab.reload()
+  expect listed(tab) == ["Vise"]
+}
+
+test "the empty sheet that replaces the last one is kept beside the next" {
+  tab = open_tab("/")
+  choose(tab, "Delete this one…")
+  tab.click("Delete")
+  follow_link(open_tab("/"), Sheet { title: "Jig" })
+  expect tab.value("Title") == "" and listed(tab) == ["Untitled stack-up", "Jig"]
+}
+
+test "there's an empty sheet to type in if another tab deletes the last one at the same moment" {
+  tab = open_tab("/")
+  tab.store_file("changed/0", json.encode(Record { id: 0, place: 0, sheet: none }).bytes)
+  expect listed(tab) == ["Untitled stack-up"]
+  tab.type("Title", "Jig")
+  tab.reload()
+  expect listed(tab) == ["Jig"]
 }
 
 test "a stack-up can be built from nothing" {
@@ -162,10 +192,14 @@ test "whatever their titles, no two lines of the menu read alike" {
   ]
   var dice = random.new(each(1..=8))
   drawn = List.filled_by(14, _ => titles[dice.below(titles.size)])
-  var shelf = Shelf(Sheet { title: drawn[0].0 })
-  for (title, _) in drawn[1..] { _ = shelf.add(Sheet { title }) }
   tab = open_tab("/")
-  tab.store(:unsent, "stack-ups", json.encode(shelf))
+  for id, (title, _) in drawn {
+    tab.store_file(
+      "changed/{id}",
+      json.encode(Record { id, place: id, sheet: Sheet { title } }).bytes,
+    )
+  }
+
   tab.reload()
   lines = listed(tab)
   expect Set.of(lines).size == drawn.size
@@ -243,6 +277,18 @@ test "saved stack-ups that can't be read are reported, and their text is kept" {
   expect tab.stored_keys(area).any(key => tab.stored(area, key) == damaged)
   tab.reload()
   expect not tab.is_visible(notice)
+}
+
+test "one stack-up that can't be read is reported and left alone, and the others still open" {
+  notice = "Your saved stack-ups couldn't be read. Their text is still in this browser's storage."
+  key = each("changed/7", "linked/7")
+  tab = open_tab("/")
+  open_dowel(tab)
+  tab.store_file(key, "\{\"id\": 7, ".bytes)
+  tab.reload()
+  expect tab.is_visible(notice) and listed(tab) == ["Implant test fixture", "Press-fit dowel"]
+  tab.type("Title", "Reamer trial")
+  expect tab.stored_file(key)?.text() == "\{\"id\": 7, "
 }
 
 test "undo takes back a run of typing, a removal and a proposal, one at a time" {
