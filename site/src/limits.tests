@@ -55,6 +55,36 @@ test "the button uses the limits, however they're written" {
   expect numbers(tab, "Pin") == [typed, "0.010", "0.010"]
 }
 
+test "limits may be pasted with en dashes and special spaces, and wait as they were pasted" {
+  pasted = each(
+    "12 –0.016/–0.034",
+    "12\u{a0}–0.016/–0.034",
+    "12\u{2009}–0.016/–0.034",
+    "12\u{202f}–0.016/–0.034",
+    "11.966\u{a0}/\u{a0}11.984",
+  )
+  tab = opened()
+  tab.type("Size of Pin", pasted)
+  tab.focus("Title")
+  expect tab.value("Size of Pin") == pasted
+  tab.click("Use 11.975 ±0.009")
+  expect verdict(tab)[0] == "Guaranteed to fit" and figures(tab)[0] == "0.016 to 0.052"
+}
+
+test "an en dash is a minus in the other fields too, and never a range" {
+  tab = opened()
+  tab.type("Smallest gap", "–0.010")
+  tab.press("enter")
+  expect verdict(tab)[0] == "Guaranteed to fit" and tab.value("Smallest gap") == "-0.010"
+  tab.type("Over of Pin", "–0.010")
+  expect tab.texts(css(".advice")) is [advice] and advice.starts_with("Over: This takes no sign.")
+  tab.type("Over of Pin", "0.010")
+  for typed in ["11.966–11.984", "1\u{2009}000 +0.1/0"] {
+    tab.type("Size of Pin", typed)
+    expect tab.count(css(".advice")) == 1 and buttons(tab) == []
+  }
+}
+
 test "both limits may lie above the size" {
   tab = opened()
   tab.type("Size of Pin", "12 +0.030/+0.012")
