@@ -1,3 +1,4 @@
+import random
 import extra/sortable/moves { Place }
 import ./examples
 import ./samples { knee }
@@ -97,5 +98,47 @@ test "a moved row lands where it's dropped, and the rest keep their order" (
     sheet = sheet.moved(move else panic("the row is there"))
     model.insert(to, model.remove(from))
     expect sheet == Sheet { ..examples.fixture, rows: model }
+  }
+}
+
+// All that each of the number fields makes of a text.
+fn readings(text: Str) -> List<(Int?, Mistake?, Part?)> {
+  row = Row { id: 0, size: text, over: text, under: text }
+  sheet = Sheet { smallest_gap: text, largest_gap: text, finest_tolerance: text }
+  var found: List<(Int?, Mistake?, Part?)> = [(sheet.finest(), sheet.finest_mistake(), none)]
+  for end in End.all { found.push((sheet.gap(end), sheet.gap_mistake(end), none)) }
+  for measure in Measure.all {
+    found.push((row.length(measure), row.mistake(measure), row.drawn_part()))
+  }
+
+  found
+}
+
+// The text as a catalog might print it, with any of its spaces and minuses in another form.
+fn typeset(text: Str, edit dice: random.Rng) -> Text {
+  var printed = ""
+  for c in text.chars {
+    forms: List<Text> = match c {
+      ' ' => [" ", "\u{a0}", "\u{2009}", "\u{202f}"]
+      '-' => ["-", "\u{2013}"]
+      else => ["{c}"]
+    }
+
+    printed.add(forms[dice.below(forms.size)])
+  }
+
+  printed
+}
+
+test "every field gives a typeset text the answer or advice of its plain spelling" (seed: u32) {
+  pieces = ["", " ", "  ", "-", "+", "/", " / ", "0", "12", "0.016", "1,250", "12,5", "34e-3"]
+  var dice = random.new(seed)
+  var texts: List<Text> = [" 12  -0.016 / -34e-3 ", "11.966 / 11.984", " 3 / 8. ", "0 -1/-2"]
+  for size in 1..=8 {
+    texts.push(List.filled_by(size, _ => pieces[dice.below(pieces.size)]).join(""))
+  }
+
+  for plain in texts {
+    expect readings(typeset(plain, edit dice)) == readings(plain)
   }
 }
