@@ -42,8 +42,7 @@ live is_earlier_unreadable =
 // What an earlier build left unreadable is only reported until the first change.
 task report_unreadable {
   run while not @is_loading
-    and (@has_unreadable_records
-      or (@is_earlier_unreadable and @changed.all.is_empty()))
+    and (@has_unreadable_records or (@is_earlier_unreadable and @changed.all.is_empty()))
 
   toasts.show(
     "Your saved stack-ups couldn't be read. Their text is still in this browser's storage.",

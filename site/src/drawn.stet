@@ -1,13 +1,13 @@
 // A part's limits as its drawing gives them, such as 11.966/11.984 or 12 −0.016/−0.034.
 import ./chain { Direction, Limits, Part, longest }
-import ./millimeters { Mistake, has_decimals, read_deviation, read_length }
+import ./millimeters { Mistake, has_decimals, plain, read_deviation, read_length }
 
 // Limits that a row can hold. Their sum is twice their middle, which needn't be whole.
 pub type Drawn = Limits
   where 0 <= it.low + it.high <= 2 * longest and 0 <= it.high - it.low <= 2 * longest
 
 pub fn read_limits(text: Str) -> Drawn {
-  (first, second) = read_pair(text) catch mistake {
+  (first, second) = read_pair(plain(text)) catch mistake {
     fail if mistake is :blank | :not_a_number { Mistake.not_limits } else { mistake }
   }
 

@@ -1,7 +1,7 @@
 // What typing a drawing's limits, and using them, does to a sheet.
 import ./chain { Length, Limits, Part, longest }
 import ./drawn { read_limits }
-import ./millimeters { entry, has_decimals, read_deviation, read_length }
+import ./millimeters { entry, has_decimals, plain, read_deviation, read_length }
 import ./proposal { callout }
 import ./sheet { Id, Row, Sheet }
 import ./stackup { read }
@@ -13,11 +13,13 @@ pub proof fn two_limits_are_read_in_either_order(text: Str, first: Length, secon
   millimeters.a_length_reads_back(first)
   millimeters.a_length_reads_back(second)
   millimeters.a_length_is_written_plainly(first)
+  millimeters.a_length_is_written_plainly(second)
+  millimeters.ascii_is_plain(text)
   prove text.cut('/').0 == entry(first) and text.cut('/').1 == entry(second)
 }
 
 pub proof fn deviations_are_added_to_the_size(text: Str, size: Length, first: Str, second: Str) {
-  require text == "{entry(size)} {first}/{second}"
+  require plain(text) == "{entry(size)} {first}/{second}"
   require read_deviation(first) succeeds and read_deviation(second) succeeds
   require first.trim() == first and not first.has('/')
 
@@ -30,8 +32,8 @@ pub proof fn deviations_are_added_to_the_size(text: Str, size: Length, first: St
 
   millimeters.a_length_reads_back(size)
   millimeters.a_length_is_written_plainly(size)
-  before = text.cut('/').0
-  prove before == "{entry(size)} {first}" and text.cut('/').1 == second
+  before = plain(text).cut('/').0
+  prove before == "{entry(size)} {first}" and plain(text).cut('/').1 == second
   prove before.trim() == before
   prove before.cut(' ').0 == entry(size) and before.cut(' ').1 == first
 }

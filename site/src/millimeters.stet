@@ -56,7 +56,8 @@ pub fn read_finest(text: Str) -> Finest { Finest.of(read_length(text)) else fail
 
 pub fn read_gap(text: Str) -> Gap { Gap.of(read(text)) else fail Mistake.gap_too_wide }
 
-fn read(text: Str) -> Int {
+fn read(typed: Str) -> Int {
+  text = plain(typed)
   if text.is_blank() { fail Mistake.blank }
   if could_be_thousands(text.trim()) { fail Mistake.unclear_comma }
   number = respell(text)
@@ -72,7 +73,16 @@ pub fn has_decimals(text: Str) -> Bool {
   decimals.bytes.first() is some('0'..='9')
 }
 
-fn respell(text: Str) -> Text { text.trim().replace("−", "-").replace(",", ".") }
+// What's copied from a drawing or a catalog may have en dashes, and no-break or thin spaces.
+pub fn plain(text: Str) -> Text {
+  text
+    .replace("\u{2013}", "-")
+    .replace("\u{a0}", " ")
+    .replace("\u{2009}", " ")
+    .replace("\u{202f}", " ")
+}
+
+fn respell(text: Str) -> Text { plain(text).trim().replace("−", "-").replace(",", ".") }
 
 // "0,025" and "12,5" can only be decimals, but "1,250" could be either.
 fn could_be_thousands(text: Str) -> Bool {
@@ -101,6 +111,7 @@ proof fn an_entry_reads_back(microns: Int) {
   claim text.size > 0 and (microns < 0 or text[0] is '0'..='9')
 
   prove every c in text.bytes { c is '0'..='9' | '.' | '-' }
+  ascii_is_plain(text)
   prove text.trim() == text
   prove not text.is_blank()
   prove text.replace("−", "-") == text
@@ -115,4 +126,14 @@ pub proof fn a_length_is_written_plainly(length: Length) {
 
   an_entry_reads_back(length)
   prove every c in text.bytes { c is '0'..='9' | '.' }
+}
+
+pub proof fn ascii_is_plain(text: Str) {
+  require every c in text.bytes { c < 128 }
+  claim plain(text) == text
+
+  prove text.replace("\u{2013}", "-") == text
+  prove text.replace("\u{a0}", " ") == text
+  prove text.replace("\u{2009}", " ") == text
+  prove text.replace("\u{202f}", " ") == text
 }
