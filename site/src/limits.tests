@@ -110,6 +110,37 @@ test "limits that are an odd number of microns apart keep the worst case exact" 
   expect figures(tab)[0] == "−0.010 to 0.035"
 }
 
+const below_zero: Text =
+  "Its lower limit is below zero, which suits an offset but not a solid part."
+
+fn cautions(tab: BrowserTab) -> List<Text> { tab.texts(css(".limits .caution")) }
+
+test "limits that reach below zero have a caution until they're used" {
+  (typed, label, written) = each(
+    ("12 +0.018/-18", "Use 3.009 ±9.009", "3.009 9.009 9.009"),
+    ("12 +0.018/-12.001", "Use 6.008 +6.010 −6.009", "6.008 6.010 6.009"),
+    ("0 +0.010/-0.010", "Use 0.000 ±0.010", "0.000 0.010 0.010"),
+  )
+  tab = opened()
+  tab.type("Size of Pin", typed)
+  expect buttons(tab) == [label] and cautions(tab) == [below_zero]
+  tab.press("enter")
+  expect numbers(tab, "Pin").join(" ") == written
+  expect buttons(tab) == [] and not tab.is_visible(below_zero)
+}
+
+test "no other slip is guessed at" {
+  tab = opened()
+  for (typed, label) in [
+    ("12 +0.018/-12", "Use 6.009 ±6.009"),
+    ("12 +18/0", "Use 21.000 ±9.000"),
+    ("12 -0.016/-0.034", "Use 11.975 ±0.009"),
+  ] {
+    tab.type("Size of Pin", typed)
+    expect buttons(tab) == [label] and cautions(tab) == []
+  }
+}
+
 test "limits replace a blank or a mistake in over and under" {
   tab = opened()
   tab.click("Add a dimension")
@@ -212,6 +243,20 @@ test "on a phone, the limits and the button are whole, and the keypad is still t
   }
 
   expect tab.attribute("Size of Pin", "inputmode") == "decimal"
+}
+
+test "the caution is whole on a phone, and is left out of print with its button" {
+  set_time_limit(120s)
+  tab = opened()
+  width = each(320, 390)
+  tab.resize(width, 740)
+  tab.type("Size of Pin", "12 +0.018/-18")
+  place = tab.bounding_box(css(".limits .caution"))
+  expect place.x >= 0.0 and place.x + place.width <= F64(width)
+  expect not tab.overflows_horizontally(css("html, .limits, .limits > *"))
+  expect not tab.bounding_boxes(css(".rows input, .rows button")).any(it => it.overlaps(place))
+  tab.set_printing(true)
+  expect buttons(tab) == [] and cautions(tab) == []
 }
 
 test "a double click on the button does nothing to the next row" {
