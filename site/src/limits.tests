@@ -1,4 +1,5 @@
 // Typing a part's limits in its size, on the page.
+import random
 import test_tabs { BrowserTab, css, open_tab }
 import ./chain { most_parts }
 import ./link
@@ -127,6 +128,22 @@ test "limits that reach below zero have a caution until they're used" {
   tab.press("enter")
   expect numbers(tab, "Pin").join(" ") == written
   expect buttons(tab) == [] and not tab.is_visible(below_zero)
+}
+
+test "there's a caution just when there's a button and the typed lower limit is below zero" {
+  set_time_limit(120s)
+  var dice = random.new(each(1..=2))
+  name = each("Hole", "Pin")
+  tab = opened()
+  for _ in 0..20 {
+    // Sizes of a few microns often put the lower limit, or the middle, on zero or next to it.
+    (size, first, second) = (dice.below(4), dice.below(10) - 5, dice.below(10) - 5)
+    deviations = [first, second].map(it => "{if it > 0 { "+" } else { "" }}{it}e-3")
+    tab.type("Size of {name}", "{size}e-3 {deviations.join("/")}")
+    has_button = 2 * size + first + second >= 0
+    expect buttons(tab).size == if has_button { 1 } else { 0 }
+    expect tab.is_visible(below_zero) == (has_button and size + min(first, second) < 0)
+  }
 }
 
 test "no other slip is guessed at" {
