@@ -279,10 +279,12 @@ test "the caution is whole on a phone, and is left out of print with its button"
 test "a double click on the button does nothing to the next row" {
   set_time_limit(120s)
   tab = opened()
-  tab.resize(1280, 800)
-  tab.type("Size of Hole", "12/12.018")
-  place = tab.bounding_box("Use 12.009 ±0.009")
-  tab.click("Use 12.009 ±0.009")
+  (typed, label) = each(("12/12.018", "Use 12.009 ±0.009"), ("12 +0.018/-18", "Use 3.009 ±9.009"))
+  tab.resize(each(1200, 1280), 800)
+  tab.type("Size of Hole", typed)
+  tab.hover(label)
+  place = tab.bounding_box(label)
+  tab.click(label)
   expect not tab.bounding_boxes(css(".rows button, .fixed")).any(other => other.overlaps(place))
 }
 

@@ -83,6 +83,9 @@ pub fn band_change(now: Part, proposed: Part) -> Text {
   "A band of {microns(proposed.band())}, {comparison} now."
 }
 
+pub const below_zero_caution =
+  "Its lower limit is below zero, which suits an offset but not a solid part."
+
 // What someone should notice before they take a proposal.
 pub fn cautions(now: Part, proposed: Part) -> List<Text> {
   var found = List<Text>()
@@ -98,9 +101,7 @@ pub fn cautions(now: Part, proposed: Part) -> List<Text> {
     found.push("Its lower limit stops at zero.")
   }
 
-  if proposed.under > proposed.size {
-    found.push("Its lower limit is below zero, which suits an offset but not a solid part.")
-  }
+  if not proposed.is_solid() { found.push(below_zero_caution) }
 
   found
 }

@@ -41,6 +41,8 @@ button.direction.opens { color: var(--primary-text); background: color-mix(in sr
 .limits { display: flex; grid-column: 1 / 6; flex-wrap: wrap; align-items: center; justify-content: end; gap: 0.3rem 0.75rem; margin: 0.3rem 0 }
 .limits span { color: var(--muted-foreground); font-family: var(--figures); overflow-wrap: anywhere }
 .limits button { max-width: 100%; height: auto; min-height: 2.1rem; white-space: normal }
+/* The caution never shares the button's line, where it would push that under other columns. */
+.own-line { display: flex; justify-content: inherit; width: 100% }
 
 .advice { grid-column: 1 / -1; flex-basis: 100%; margin: 0.2rem 0; color: var(--bad); font-size: 0.85rem; text-align: right }
 
@@ -82,7 +84,7 @@ footer {
 }
 
 @media print {
-  .actions, .limits button, footer > button { display: none }
+  .actions, .limits button, .own-line, footer > button { display: none }
   .fields { grid-template-columns: minmax(0, 1fr) 5.6rem 6.1rem 5.1rem 5.1rem 2.3rem }
 }
 
@@ -99,7 +101,7 @@ footer {
     .fixed { grid-area: 3 / 2 }
     .fixed span { display: inline }
     .actions { grid-area: 3 / 3 }
-    .limits { grid-column: 1 / -1; flex-direction: column; align-items: start }
+    .limits { grid-column: 1 / -1; flex-direction: column; align-items: start; justify-content: start }
     .limits button { min-height: 2.75rem }
   }
 }

@@ -4,9 +4,10 @@ import extra/sortable { Sortable }
 import ../bench
 import ../chain { most_parts }
 import ../millimeters { Mistake }
-import ../proposal { callout }
+import ../proposal { below_zero_caution, callout }
 import ../sheet { End, Measure, Row, letter }
 import ../wording
+import ./offers { Caution }
 import ./tag { Tag }
 
 pub view Editor() {
@@ -131,6 +132,7 @@ view TypedLimits(row: Row) {
   <div class="limits" role="group" aria-label="Limits of {row.title()}">
     <span>{row.size}</span>
     <button class="primary" on.click={bench.use_limits(row.id)}>"Use {callout(part)}"</button>
+    if not part.is_solid() { <div class="own-line"><Caution text={below_zero_caution}/></div> }
   </div>
 }
 
