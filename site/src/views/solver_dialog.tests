@@ -245,3 +245,52 @@ test "only an offer that would go below zero is stopped" {
   expect tab.texts(css(".worst_case .caution")) == []
   expect offer(tab, :statistical)[0] == "0.050 +0.043 −0.050"
 }
+
+// Opens the solver on a runout, which closes the gap between a pin and its hole.
+fn solve_runout(size: Str = "0", gap: (Str, Str) = ("0.050", "0.100")) -> BrowserTab {
+  rows = [
+    Row { id: 0, name: "Hole", direction: :opens, size: "12.000", over: "0.010", under: "0.000" },
+    Row { id: 1, name: "Pin", size: "11.990", over: "0.005", under: "0.005" },
+    Row { id: 2, name: "Runout", size, over: "0.010", under: "0.010" },
+  ]
+  tab = open_tab("/#{link.fragment_for(Sheet { rows, smallest_gap: gap.0, largest_gap: gap.1 })}")
+  tab.click("Solve Runout")
+  tab
+}
+
+const wrong_way: List<Text> = [
+  "No tolerance would do",
+  "It would have to lie wholly below zero. Reverse its direction, and solve again.",
+]
+
+test "an offset that faces the wrong way is told to turn round, and then gets its offers" {
+  tab = solve_runout()
+  expect offer(tab, :worst_case) == wrong_way and offer(tab, :statistical) == wrong_way
+  expect tab.count(css(".option button")) == 0
+  tab.click("Close")
+  tab.click("Runout closes the gap")
+  tab.click("Solve Runout")
+  expect tab.texts(css(".option .callout")) == ["0.060 ±0.015", "0.060 ±0.023"]
+}
+
+test "a solid part that faces the wrong way isn't told to turn round" {
+  tab = solve_runout(size: "0.020")
+  expect offer(tab, :worst_case) == too_short and offer(tab, :statistical) == too_short
+}
+
+test "only the column that has no offer says to turn an offset round" {
+  tab = solve_runout(gap: ("0.010", "0.060"))
+  expect offer(tab, :worst_case) == wrong_way
+  expect offer(tab, :statistical)[0] == "0.000 +0.003 −0.043"
+  expect tab.texts(css(".statistical .caution"))
+    == ["Its lower limit is below zero, which suits an offset but not a solid part."]
+}
+
+test "an offset that would be over 10 m either way round isn't told to turn" {
+  tab = solve_runout(gap: ("4000", "4001"))
+  tab.click("Close")
+  tab.type("Size of Pin", "10000")
+  if each(false, true) { tab.click("Runout closes the gap") }
+  tab.click("Solve Runout")
+  expect offer(tab, :worst_case) == too_short and offer(tab, :statistical) == too_short
+}
