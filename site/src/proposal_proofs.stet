@@ -3,7 +3,7 @@
 import ./budget { Basis, is_joined }
 import ./chain { Part, is_build, measured_gap }
 import ./fit
-import ./proposal { Proposal, solve }
+import ./proposal { Outcome, Proposal, solve }
 import ./sheet { Sheet }
 import ./solver_proofs { may_replace }
 import ./stackup { Dimension, Stackup, read }
@@ -111,6 +111,70 @@ pub proof fn no_wider_part_would_fit(
   solver_proofs.nothing_wider_fits(
     others,
     dimension.part,
+    rival,
+    after.parts(),
+    before.required,
+    basis,
+  )
+}
+
+spec fn says_to_reverse(outcome: Outcome) -> Bool {
+  outcome is :out_of_reach(reason)
+    and reason == "It would have to lie wholly below zero. Reverse its direction, and solve again."
+}
+
+// The advice is given just where an offset has no offer, and solving it reversed gives one.
+pub proof fn reversing_is_advised_just_when_it_works(
+  sheet: Sheet,
+  before: Stackup,
+  dimension: Dimension,
+  basis: Basis,
+  reversed: Dimension,
+  after: Stackup,
+) {
+  spec part = dimension.part
+
+  require read(sheet) == before and before.dimensions.has(dimension)
+  require reversed.id == dimension.id
+    and reversed.part == Part { ..part, direction: part.direction.opposite() }
+  require read(sheet.with_part(dimension.id, reversed.part)) == after
+    and after.dimensions.has(reversed)
+
+  claim says_to_reverse(solve(before, dimension, basis))
+    == (part.size - part.under < 0
+      and solve(before, dimension, basis) is not :proposed(_)
+      and solve(after, reversed, basis) is :proposed(_))
+
+  only_the_chosen_part_changes(sheet, before, dimension, reversed.part)
+  at = before.dimensions.find(dimension) else return
+  prove after.dimensions[at] == reversed
+  prove after.parts() == before.parts().with_item_at(at, reversed.part)
+  prove before.parts_except(dimension.id) == before.parts().without(at)
+  prove after.parts_except(dimension.id) == after.parts().without(at)
+  prove after.parts_except(dimension.id) == before.parts_except(dimension.id)
+}
+
+// The harm to rule out: someone gives up on an offset, or tightens other parts, when it only has to
+// face the other way.
+pub proof fn an_offset_that_could_fit_is_never_a_dead_end(
+  sheet: Sheet,
+  before: Stackup,
+  dimension: Dimension,
+  basis: Basis,
+  rival: Part,
+  after: Stackup,
+) {
+  require read(sheet) == before and before.dimensions.has(dimension)
+  require dimension.part.size - dimension.part.under < 0
+  require read(sheet.with_part(dimension.id, rival)) == after
+    and basis.accepts(after.answer().verdict)
+  claim solve(before, dimension, basis) is :proposed(_)
+    or says_to_reverse(solve(before, dimension, basis))
+
+  only_the_chosen_part_changes(sheet, before, dimension, rival)
+  solver_proofs.nothing_wider_fits(
+    before.parts_except(dimension.id),
+    Part { ..dimension.part, direction: rival.direction },
     rival,
     after.parts(),
     before.required,
