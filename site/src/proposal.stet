@@ -44,9 +44,7 @@ pub fn solve(stackup: Stackup, dimension: Dimension, basis: Basis) -> Outcome {
       :proposed(Proposal { first, equal: none })
     }
     :no_room => :no_room(why_no_room(others, required.limits().width(), basis))
-    :out_of_reach => :out_of_reach(
-      "It would have to be shorter than nothing, or longer than 10 m. Check the sizes and directions."
-    )
+    :out_of_reach => :out_of_reach(why_out_of_reach(others, dimension.part, required, basis))
   }
 }
 
@@ -62,6 +60,15 @@ fn why_no_room(others: [Part], room: Int, basis: Basis) -> Text {
   }
 
   "{cause} Even a perfect part here wouldn't be enough, so tighten another one first."
+}
+
+fn why_out_of_reach(others: Chain, part: Part, required: Required, basis: Basis) -> Text {
+  reversed = Part { ..part, direction: part.direction.opposite() }
+  if not part.is_solid() and widest(others, reversed, required, basis) is :found(_) {
+    return "It would have to lie wholly below zero. Reverse its direction, and solve again."
+  }
+
+  "It would have to be shorter than nothing, or longer than 10 m. Check the sizes and directions."
 }
 
 // A part as it's written on a drawing.
