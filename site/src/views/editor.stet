@@ -132,7 +132,9 @@ view TypedLimits(row: Row) {
   <div class="limits" role="group" aria-label="Limits of {row.title()}">
     <span>{row.size}</span>
     <button class="primary" on.click={bench.use_limits(row.id)}>"Use {callout(part)}"</button>
-    if not part.is_solid() { <div class="own-line"><Caution text={below_zero_caution}/></div> }
+    if not part.is_solid() {
+      <div class="own-line"><Caution text={below_zero_caution}/></div>
+    }
   </div>
 }
 
