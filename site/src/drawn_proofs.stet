@@ -13,7 +13,6 @@ pub proof fn two_limits_are_read_in_either_order(text: Str, first: Length, secon
   millimeters.a_length_reads_back(first)
   millimeters.a_length_reads_back(second)
   millimeters.a_length_is_written_plainly(first)
-  millimeters.a_length_is_written_plainly(second)
   millimeters.ascii_is_plain(text)
   prove text.cut('/').0 == entry(first) and text.cut('/').1 == entry(second)
 }

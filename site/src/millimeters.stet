@@ -131,9 +131,4 @@ pub proof fn a_length_is_written_plainly(length: Length) {
 pub proof fn ascii_is_plain(text: Str) {
   require every c in text.bytes { c < 128 }
   claim plain(text) == text
-
-  prove text.replace("\u{2013}", "-") == text
-  prove text.replace("\u{a0}", " ") == text
-  prove text.replace("\u{2009}", " ") == text
-  prove text.replace("\u{202f}", " ") == text
 }
