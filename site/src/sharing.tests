@@ -60,6 +60,13 @@ test "a link is shown even if there's no room to save it, with a warning" {
   expect tab.has_text(css("[role=alert]"), "Your changes couldn't be saved on this device.")
 }
 
+test "a link that's opened in the background is saved before its tab is looked at" {
+  behind = open_blank_tab()
+  behind.hide()
+  behind.visit("/#{link.fragment_for(examples.all[2])}")
+  expect open_tab("/").value("Title") == "Press-fit dowel"
+}
+
 test "a link that's cut short is reported" {
   tab = open_tab("/#{link.fragment_for(examples.all[2]).first_bytes(101)}")
   expect tab.is_visible("That link is damaged or cut short, so it wasn't opened.")
