@@ -82,14 +82,13 @@ var typing_in: Field? = none
 pub live can_undo = @trails.get(@current_id)?.history.can_undo() else false
 pub live can_redo = @trails.get(@current_id)?.history.can_redo() else false
 
-// An empty sheet takes the place of the last one, so that there's always one to show.
+live open_entry = @shelf.entry(@open_id)
+
 pub live entries = match @shelf.entries() {
-  [] => [Entry { id: @shelf.unused_id(id_count), sheet: Sheet {} }]
+  [] => [@open_entry]
   saved => saved
 }
 
-// If the open one has been deleted, it's the newest.
-live open_entry = @entries.first_where(it => it.id == @open_id) else @entries[@entries.size - 1]
 pub live current_id = @open_entry.id
 pub live current = @open_entry.sheet
 
@@ -123,6 +122,8 @@ pub fn duplicate() { add(Sheet { ..@current, title: "{@current.name()}, copy" })
 pub fn delete(id: Int) {
   write(id, none)
   @linked.remove("{id}")
+
+  // The empty sheet that stands in for the last one is saved, or the next one added would oust it.
   if @shelf.entries().is_empty() { write(@current_id, @current) }
   open(@current_id)
 }

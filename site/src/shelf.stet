@@ -11,7 +11,7 @@ pub data Entry is Json { key id: Int, sheet: Sheet }
 pub data Record is Json { id: Int, place: Int, sheet: Sheet? }
 
 // A stack-up is as it was last changed, or else as an earlier build saved it, or else as its link
-// gave it. Links have the last word on nothing, so one that's written late undoes no change.
+// gave it. So a link that's written late undoes no change.
 pub data Shelf {
   changed: Map<Int, Record> = Map(),
   earlier: List<Entry> = [],
@@ -54,6 +54,19 @@ pub fn Shelf.entries(self) -> List<Entry> {
   }
 
   found.sorted_by(it => @rank(it.id))
+}
+
+// The entry with this id, or the newest if that one has been deleted. An empty sheet takes the
+// place of the last one, so that there's always one to show.
+pub fn Shelf.entry(self, id: Int) -> Entry {
+  claim every entry in @entries() {
+    if entry.id == id { result == entry }
+  }
+
+  claim @sheet(result.id) == result.sheet or (@record(result.id) is none and @entries().is_empty())
+
+  if @sheet(id) is some(sheet) { return Entry { id, sheet } }
+  @entries().last() else Entry { id: @unused_id(id_count), sheet: Sheet {} }
 }
 
 pub fn Shelf.unused_id(self, first_choice: Int) -> Int {
