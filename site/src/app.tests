@@ -1,16 +1,10 @@
 import test_tabs { BrowserTab, css, open_tab }
 import ./chain { most_parts }
 import ./examples
-import ./link
+import ./page_helpers { explanation, figures, headline, open_sheet }
 import ./sheet { Row, Sheet }
 
 with test_tabs
-
-fn headline(tab: BrowserTab) -> Text { tab.texts(css(".verdict h2")).join("") }
-
-fn explanation(tab: BrowserTab) -> Text { tab.texts(css(".verdict p")).join("") }
-
-fn figures(tab: BrowserTab) -> List<Text> { tab.texts(css(".figures dd")) }
 
 test "the page opens on a fixture that fits only statistically" {
   tab = open_tab("/")
@@ -139,7 +133,7 @@ test "the longest chain of the largest parts is still exact" {
   rows =
     List.filled_by(most_parts, id => Row { id, size: "10000", over: "9999.999", under: "10000" })
   shared = Sheet { rows, smallest_gap: "-5000", largest_gap: "5000" }
-  tab = open_tab("/#{link.fragment_for(shared)}")
+  tab = open_sheet(shared)
 
   // The squares add up to 52 × 19,999,999², which is more than a float can hold exactly.
   expect figures(tab)[0] == "−1039999.948 to 0.000"

@@ -2,6 +2,7 @@
 // model uses none of the page's rules, and finds the worst case by trying every extreme build.
 import random
 import test_tabs { BrowserTab, css, open_tab }
+import ./page_helpers { figures, headline }
 
 with test_tabs
 
@@ -193,10 +194,9 @@ test "after a run of edits, the page agrees with a plain list of numbers" {
   for step in steps {
     take_step(tab, edit model, step, edit dice)
     (least, most) = model.extremes()
-    figures = tab.texts(css(".figures dd"))
-    expect tab.texts(css(".verdict h2")) == [model.headline()]
-    expect figures[0] == "{written(least)} to {written(most)}"
-    expect figures[4] == written(model.pieces.sum(it => it.sign * it.size))
+    expect headline(tab) == model.headline()
+    expect figures(tab)[0] == "{written(least)} to {written(most)}"
+    expect figures(tab)[4] == written(model.pieces.sum(it => it.sign * it.size))
 
     // The sort is stable, and the pieces are still in the order of their letters.
     ranked = model.pieces.sorted_by(it => -(it.over + it.under))

@@ -2,8 +2,7 @@
 import random
 import test_tabs { BrowserTab, css, open_tab }
 import ./examples
-import ./fixed { fixed_parts }
-import ./link
+import ./page_helpers { fixed_parts, open_sheet }
 import ./samples
 import ./sheet { Measure, Sheet }
 
@@ -14,7 +13,7 @@ const paper_width = 718
 const paper_height = 980
 
 fn printed(shared: Sheet) -> BrowserTab {
-  tab = open_tab("/#{link.fragment_for(shared)}")
+  tab = open_sheet(shared)
   tab.resize(paper_width, paper_height)
   tab.set_printing(true)
   tab

@@ -1,4 +1,4 @@
-// Parts and sheets for the tests to share.
+// Parts and sheets that several tests use.
 import ./chain { Length, Part }
 import ./sheet { Row, Sheet }
 
@@ -75,3 +75,13 @@ pub const knee = Sheet {
     Row { id: 5, name: "Shim", size: "5.600", over: "0.020", under: "0.020" },
   ],
 }
+
+// The knee fixture, as the page wrote it before a part could be fixed.
+pub const older_knee = `{"title":"Knee fixture","rows":[`
+  + `{"id":0,"name":"Pocket","direction":"opens","size":"62.000","over":"0.100","under":"0.000"},`
+  + `{"id":1,"name":"Base plate","direction":"closes","size":"12.700","over":"0.025","under":"0.025"},`
+  + `{"id":2,"name":"Load cell","direction":"closes","size":"19.050","over":"0.050","under":"0.050"},`
+  + `{"id":3,"name":"Holder","direction":"closes","size":"9.525","over":"0.025","under":"0.025"},`
+  + `{"id":4,"name":"Bearing","direction":"closes","size":"15.000","over":"0.000","under":"0.120"},`
+  + `{"id":5,"name":"Shim","direction":"closes","size":"5.600","over":"0.020","under":"0.020"}`
+  + `],"smallest_gap":"0.050","largest_gap":"0.300"}`

@@ -2,7 +2,7 @@
 // known here by its title and its number of rows.
 import random
 import test_tabs { BrowserTab, css, open_tab }
-import ./link
+import ./page_helpers { choose, follow_link }
 import ./sheet { Sheet }
 
 with test_tabs
@@ -34,11 +34,6 @@ fn Model.change(edit self, seat: Int, rows_added: Int, reach: Reach) {
   @seats[1 - seat].reaches[open] = Reach {}
 }
 
-fn choose(tab: BrowserTab, item: Str) {
-  tab.click("Stack-ups")
-  tab.click(item)
-}
-
 fn Model.take_step(edit self, seat: Int, step: Step, edit dice: random.Rng) {
   (tab, reach) = (@seats[seat].tab, @seats[seat].reach())
   before = copy @saved[@seats[seat].open]
@@ -66,7 +61,7 @@ fn Model.take_step(edit self, seat: Int, step: Step, edit dice: random.Rng) {
     }
     :follow_link => {
       title = "Shared {@saved.size}"
-      tab.visit("/#{link.fragment_for(Sheet { title })}")
+      follow_link(tab, Sheet { title })
       @add(seat, Saved { title, rows: 0 })
     }
     :open => {

@@ -1,6 +1,8 @@
 import test_tabs { BrowserTab, css, open_tab, role, wait }
-import ../fixed { fixed_parts, open_older_link, open_older_shelf }
-import ../link
+import ../page_helpers {
+  Arrival, choose, figures, fixed_parts, headline, in_column, open_older_knee, open_sheet,
+  send_to_colleague, sentences,
+}
 import ../samples { knee, odd_bands, shimmed }
 import ../sheet { Row, Sheet }
 
@@ -12,24 +14,16 @@ const no_sharing: List<Text> = [
 ]
 
 fn share(sheet: Sheet) -> BrowserTab {
-  tab = open_tab("/#{link.fragment_for(sheet)}")
+  tab = open_sheet(sheet)
   tab.click("Share tolerance")
   tab
 }
 
-fn column(tab: BrowserTab, basis: Basis, selector: Str) -> List<Text> {
-  tab.texts(css(".{basis.name} {selector}"))
-}
-
-fn sentences(tab: BrowserTab, basis: Basis) -> List<Text> { column(tab, basis, "> p") }
-
-fn offered(tab: BrowserTab, basis: Basis) -> List<Text> { column(tab, basis, ".offered") }
+fn offered(tab: BrowserTab, basis: Basis) -> List<Text> { in_column(tab, basis, ".offered") }
 
 fn adjusted(tab: BrowserTab) -> Text {
   letter(tab.value("Adjust the size of").to_int() else panic("a part is chosen"))
 }
-
-fn worst_case(tab: BrowserTab) -> Text { tab.texts(css(".figures dd"))[0] }
 
 // Each row of the sheet, as its fields have it.
 fn fields_of(tab: BrowserTab, sheet: Sheet) -> List<Text> {
@@ -42,9 +36,9 @@ test "the knee fixture gets a likely offer, and is told what a guarantee would t
   tab = share(knee)
   expect adjusted(tab) == "A" and tab.value("Finest tolerance") == "0.005"
   expect sentences(tab, :worst_case) == ["No sharing would do", "It would take ±0.003."]
-  expect column(tab, :worst_case, "button") == []
-  expect column(tab, :statistical, ".name") == knee.rows.map(row => row.name)
-  expect column(tab, :statistical, ".now") == [
+  expect in_column(tab, :worst_case, "button") == []
+  expect in_column(tab, :statistical, ".name") == knee.rows.map(row => row.name)
+  expect in_column(tab, :statistical, ".now") == [
     "62.000 +0.100 −0.000", "12.700 ±0.025", "19.050 ±0.050",
     "9.525 ±0.025", "15.000 +0.000 −0.120", "5.600 ±0.020",
   ]
@@ -57,13 +51,12 @@ test "the knee fixture gets a likely offer, and is told what a guarantee would t
     "Expected not to fit: About 1 in 400",
     "Pocket moves from 62.050 to 61.991.",
   ]
-  expect column(tab, :statistical, ".worst .bar span") == ["−0.113", "0.465"]
-  expect column(tab, :statistical, ".likely .bar span") == ["0.052", "0.300"]
+  expect in_column(tab, :statistical, ".worst .bar span") == ["−0.113", "0.465"]
+  expect in_column(tab, :statistical, ".likely .bar span") == ["0.052", "0.300"]
   expect not tab.has_text(role(:dialog), "151")
 
   tab.click("Use these")
-  figures = tab.texts(css(".figures dd"))
-  expect [figures[0], figures[2], figures[5]]
+  expect [0, 2, 5].map(at => figures(tab)[at])
     == ["−0.113 to 0.465", "0.052 to 0.300", "About 1 in 400"]
 }
 
@@ -76,24 +69,24 @@ test "a finer tolerance guarantees it, and one undo takes back all the rows" {
     "62.050 ±0.006", "12.700 ±0.003", "Stays (fixed)",
     "9.525 ±0.003", "Stays (fixed)", "5.660 ±0.003",
   ]
-  expect column(tab, :worst_case, ".caution") == ["Shim moves from 5.600 to 5.660."]
+  expect in_column(tab, :worst_case, ".caution") == ["Shim moves from 5.600 to 5.660."]
   tab.click(css(".worst_case button", text: "Use these"))
   expect not tab.is_visible(role(:dialog)) and tab.is_focused("Share tolerance")
-  expect tab.texts(css(".verdict h2")) == ["Guaranteed to fit"]
-  expect worst_case(tab) == "0.050 to 0.300"
+  expect headline(tab) == "Guaranteed to fit"
+  expect figures(tab)[0] == "0.050 to 0.300"
   expect fields_of(tab, knee) == [
     "62.050 0.006 0.006", "12.700 0.003 0.003", "19.050 0.050 0.050",
     "9.525 0.003 0.003", "15.000 0.000 0.120", "5.660 0.003 0.003",
   ]
 
   tab.click("Undo")
-  expect fields_of(tab, knee) == before and worst_case(tab) == "0.005 to 0.465"
+  expect fields_of(tab, knee) == before and figures(tab)[0] == "0.005 to 0.465"
   tab.click("Share tolerance")
   expect tab.value("Finest tolerance") == "0.003" and adjusted(tab) == "A"
 }
 
 test "with its pocket fixed the base plate is adjusted, and with all fixed nothing is shared" {
-  tab = open_tab("/#{link.fragment_for(knee)}")
+  tab = open_sheet(knee)
   tab.click("Fixed: Pocket")
   tab.click("Share tolerance")
   expect adjusted(tab) == "B" and sentences(tab, :worst_case) == no_sharing
@@ -101,7 +94,7 @@ test "with its pocket fixed the base plate is adjusted, and with all fixed nothi
     "Stays (fixed)", "12.760 ±0.051", "Stays (fixed)",
     "9.525 ±0.051", "Stays (fixed)", "5.600 ±0.041",
   ]
-  expect column(tab, :statistical, ".likely .bar span") == ["0.050", "0.300"]
+  expect in_column(tab, :statistical, ".likely .bar span") == ["0.050", "0.300"]
 
   tab.click("Close")
   for name in ["Base plate", "Holder", "Shim"] { tab.click("Fixed: {name}") }
@@ -114,7 +107,7 @@ test "where a thin shim stops the loosening, both columns are guaranteed, and no
   (tab, basis) = (share(shimmed(shim: "0.010")), each(Basis.worst_case, :statistical))
   expect offered(tab, basis) == ["20.000 ±0.043", "19.900 ±0.032", "0.010 ±0.010"]
   expect sentences(tab, basis) == ["Guaranteed to fit", "Expected not to fit: None"]
-  expect column(tab, basis, ".worst .bar span") == ["0.005", "0.175"]
+  expect in_column(tab, basis, ".worst .bar span") == ["0.005", "0.175"]
 }
 
 test "an offset stays as it is, and can't be chosen to adjust" {
@@ -133,9 +126,9 @@ test "a shared part that's offered what it has is said to stay" {
 
 test "a chain that can't fit is brought in by its block, but not by its shim" {
   tab = share(shimmed(block: "20.010"))
-  expect tab.texts(css(".verdict h2")) == ["Can't fit"] and adjusted(tab) == "B"
+  expect headline(tab) == "Can't fit" and adjusted(tab) == "B"
   expect offered(tab, :worst_case) == ["20.000 ±0.075", "19.801 ±0.056", "0.050 ±0.018"]
-  expect column(tab, :worst_case, ".worst .bar span") == ["0.000", "0.298"]
+  expect in_column(tab, :worst_case, ".worst .bar span") == ["0.000", "0.298"]
   tab.type("Adjust the size of", "C · Shim")
   expect sentences(tab, :worst_case) == no_sharing and sentences(tab, :statistical) == no_sharing
 }
@@ -151,7 +144,7 @@ test "each part is offered the same after another is dragged to the top" {
   tab.click("Close")
   tab.drag("Move C", "Move A")
   tab.click("Share tolerance")
-  expect column(tab, :worst_case, ".name") == ["C", "A", "B"]
+  expect in_column(tab, :worst_case, ".name") == ["C", "A", "B"]
     and tab.texts(css(".caution")) == moves
   expect offered(tab, :worst_case) == ["10.000 ±0.013", "Stays (fixed)", "10.032 ±0.005"]
   expect offered(tab, :statistical) == ["10.000 ±0.026", "Stays (fixed)", "10.032 ±0.009"]
@@ -169,7 +162,7 @@ test "a finest tolerance that can't be used gets advice, and withholds only thes
   tab = share(knee)
   tab.type("Finest tolerance", typed)
   expect tab.texts(css(".advice")) == ["Finest tolerance: {advice}"]
-  expect tab.count(css(".option")) == 0 and tab.texts(css(".verdict h2")) == ["Too many won't fit"]
+  expect tab.count(css(".option")) == 0 and headline(tab) == "Too many won't fit"
 
   tab.click("Close")
   expect tab.is_enabled("Solve Shim")
@@ -189,7 +182,7 @@ fn settings(tab: BrowserTab) -> Text {
 
 test "the marks and the finest tolerance are undone, saved, duplicated and linked" {
   set_time_limit(120s)
-  tab = if each(true, false) { open_older_link() } else { open_older_shelf() }
+  tab = open_older_knee(each(Arrival.by_link, :by_old_save))
   expect settings(tab) == "0.005"
   for name in ["Load cell", "Bearing"] { tab.click("Fixed: {name}") }
   tab.click("Share tolerance")
@@ -201,16 +194,13 @@ test "the marks and the finest tolerance are undone, saved, duplicated and linke
   tab.reload()
   expect settings(tab) == "Load cell, Bearing, 0.003"
 
-  tab.click("Stack-ups")
-  tab.click("Duplicate this one")
+  choose(tab, "Duplicate this one")
   expect tab.value("Title") == "Knee fixture, copy" and settings(tab) == "Load cell, Bearing, 0.003"
-  tab.click("Copy link")
-  fragment = (tab.copied() else "").cut('#').1 else panic("the link has no fragment")
-  expect settings(open_tab("/#{fragment}", browser: "colleague")) == "Load cell, Bearing, 0.003"
+  expect settings(send_to_colleague(tab)) == "Load cell, Bearing, 0.003"
 }
 
 test "leaving the dialog by Escape ends the run of typing in it" {
-  tab = open_tab("/#{link.fragment_for(knee)}")
+  tab = open_sheet(knee)
   for typed in [".003", ".002"] {
     tab.click("Share tolerance")
     tab.type("Finest tolerance", typed)
@@ -244,7 +234,7 @@ test "the dialog closes when another tab changes the sheet under it" {
 }
 
 test "the undo key leaves the sheet alone until the dialog has closed" {
-  tab = open_tab("/#{link.fragment_for(knee)}")
+  tab = open_sheet(knee)
   tab.click("Fixed: Bearing")
   tab.click("Share tolerance")
   tab.press_in("Close", "control+z")
@@ -273,7 +263,7 @@ test "a full sheet with long names is listed whole on any screen" {
   expect callouts[1..] == List<Text>.filled(most_parts - 1, "9876.510 ±0.019")
   expect not tab.overflows_horizontally(css("dialog, .option, .changes, .changes td"))
   tab.click(css(".worst_case button", text: "Use these"))
-  expect worst_case(tab) == "−0.900 to 1.076"
+  expect figures(tab)[0] == "−0.900 to 1.076"
 }
 
 test "the finest tolerance's field stays put as the offers come and go" {

@@ -1,18 +1,14 @@
 import test_tabs { BrowserTab, css, open_tab, role }
-import ../link
+import ../page_helpers { headline, in_column, open_sheet, sentences }
 import ../samples
 import ../sheet { Row, Sheet }
 
 with test_tabs
 
-fn offer(tab: BrowserTab, basis: Basis) -> List<Text> { tab.texts(css(".{basis.name} > p")) }
-
-fn headline(tab: BrowserTab) -> Text { tab.texts(css(".verdict h2")).join("") }
-
 test "choosing a dimension offers a guaranteed tolerance, and a wider one that isn't" {
   tab = open_tab("/")
   tab.click("Solve Load cell")
-  expect offer(tab, :worst_case) == [
+  expect sentences(tab, :worst_case) == [
     "14.000 +0.000 −0.050",
     "A band of 50 µm, 10 µm wider than now.",
     "Guaranteed to fit",
@@ -20,7 +16,7 @@ test "choosing a dimension offers a guaranteed tolerance, and a wider one that i
   ]
 
   // 190 squared, less the others' 5400, is 175.2 squared. The limits are then 3.018 deviations out.
-  expect offer(tab, :statistical) == [
+  expect sentences(tab, :statistical) == [
     "14.000 +0.062 −0.112",
     "A band of 174 µm, 134 µm wider than now.",
     "Likely to fit, but not guaranteed",
@@ -72,7 +68,7 @@ test "an equal tolerance isn't offered on the strength of another's estimate" {
     Row { id: 3, name: "Plunger", size: "10", over: "0.001", under: "0.001" },
   ]
   shared = Sheet { rows, smallest_gap: "0.007", largest_gap: "0.017" }
-  tab = open_tab("/#{link.fragment_for(shared)}")
+  tab = open_sheet(shared)
   tab.click("Solve Plunger")
 
   // The first offer centers the gap, 3.59 deviations from each limit. At ±0.001 it's 3 from one.
@@ -95,7 +91,7 @@ test "an offset's equal tolerance that reaches below zero has its own caution" {
 test "a new size is proposed in place of a negative tolerance" {
   tab = open_tab("/")
   tab.click("Solve Ground shim")
-  expect offer(tab, :worst_case)[0] == "3.885 ±0.010"
+  expect sentences(tab, :worst_case)[0] == "3.885 ±0.010"
   expect tab.texts(css(".caution"))
     == ["The size has to change from 3.900, where no tolerance would fit."]
   tab.click("Use 3.885 ±0.010")
@@ -106,11 +102,11 @@ test "when the others leave no room it says so, and another dimension can be cho
   tab = open_tab("/")
   tab.type("Largest gap", "0.2")
   tab.click("Solve Ground shim")
-  expect offer(tab, :worst_case)[1]
+  expect sentences(tab, :worst_case)[1]
     .starts_with("The other parts vary by 170 µm, and the gap may vary by only 140 µm.")
   expect buttons(tab, :worst_case) == ["Share tolerance"]
   tab.type("Dimension to solve", "A · Fixture pocket")
-  expect offer(tab, :worst_case)[..2]
+  expect sentences(tab, :worst_case)[..2]
     == ["48.000 +0.020 −0.000", "A band of 20 µm, 40 µm narrower than now."]
 }
 
@@ -119,7 +115,7 @@ test "a part that would have to be shorter than nothing gets no offer" {
   tab = open_tab("/")
   tab.type("Size of Platen", "18")
   tab.click("Solve Ground shim")
-  expect offer(tab, each(Basis.worst_case, :statistical)) == [
+  expect sentences(tab, each(Basis.worst_case, :statistical)) == [
     "No tolerance would do",
     "It would have to be shorter than nothing, or longer than 10 m. Check the sizes and directions.",
   ]
@@ -129,7 +125,7 @@ test "a part that would have to be shorter than nothing gets no offer" {
 test "the ranking opens the solver too, and closing it changes nothing" {
   tab = open_tab("/")
   tab.click(css(".ranking button", text: "Platen"))
-  expect offer(tab, :worst_case)[0] == "8.000 +0.000 −0.030"
+  expect sentences(tab, :worst_case)[0] == "8.000 +0.000 −0.030"
   tab.press("escape")
   expect not tab.is_visible(role(:dialog)) and tab.value("Over of Platen") == "0.010"
 }
@@ -145,18 +141,18 @@ test "when even the others' likely spread is too wide, nothing is offered" {
   tab = open_tab("/")
   tab.type("Largest gap", "0.143")
   tab.click("Solve Ground shim")
-  expect offer(tab, :statistical)[1]
+  expect sentences(tab, :statistical)[1]
     .starts_with("The likely spread of the other parts takes up all 83 µm")
   expect tab.texts(css(".option button")) == ["Share tolerance", "Share tolerance"]
 }
 
 test "where another part has to be tightened first, the solver gives way to sharing" {
-  tab = open_tab("/#{link.fragment_for(samples.knee)}")
+  tab = open_sheet(samples.knee)
   tab.click("Solve Shim")
-  expect offer(tab, :worst_case)[1].ends_with("tighten another one first.")
+  expect sentences(tab, :worst_case)[1].ends_with("tighten another one first.")
   tab.click(css(".worst_case button", text: "Share tolerance"))
   expect tab.texts(css("dialog h2")) == ["Share tolerance"]
-  expect offer(tab, :worst_case) == ["No sharing would do", "It would take ±0.003."]
+  expect sentences(tab, :worst_case) == ["No sharing would do", "It would take ±0.003."]
   tab.press("escape")
   expect not tab.is_visible(role(:dialog)) and tab.is_focused("Solve Shim")
 }
@@ -169,14 +165,14 @@ fn solve_shim(
   largest_gap: Str = "0.300",
 ) -> BrowserTab {
   sheet = Sheet { ..samples.shimmed(block: block, shim: shim, tolerance: tolerance), largest_gap }
-  tab = open_tab("/#{link.fragment_for(sheet)}")
+  tab = open_sheet(sheet)
   tab.click("Solve Shim")
   tab
 }
 
-fn buttons(tab: BrowserTab, basis: Basis) -> List<Text> { tab.texts(css(".{basis.name} button")) }
+fn buttons(tab: BrowserTab, basis: Basis) -> List<Text> { in_column(tab, basis, "button") }
 
-fn badges(tab: BrowserTab, basis: Basis) -> List<Text> { tab.texts(css(".{basis.name} .promise")) }
+fn badges(tab: BrowserTab, basis: Basis) -> List<Text> { in_column(tab, basis, ".promise") }
 
 const stops_at_zero = "Its lower limit stops at zero."
 
@@ -229,21 +225,21 @@ test "an offset's offers may go below zero" {
 
 test "a solid part gets no offer where only a band that goes below zero would fit" {
   tab = solve_shim(block: "19.980")
-  expect offer(tab, :worst_case) == too_short and offer(tab, :statistical) == too_short
+  expect sentences(tab, :worst_case) == too_short and sentences(tab, :statistical) == too_short
   expect tab.count(css(".option button")) == 0
 }
 
 test "the likely spread may leave a solid part a few microns where the worst case leaves none" {
   tab = solve_shim(block: "19.970")
-  expect offer(tab, :worst_case) == too_short
+  expect sentences(tab, :worst_case) == too_short
   expect buttons(tab, :statistical) == ["Use 0.004 +0.005 −0.004"]
 }
 
 test "only an offer that would go below zero is stopped" {
   tab = solve_shim(largest_gap: "0.110")
-  expect offer(tab, :worst_case)[0] == "0.050 +0.015 −0.025"
+  expect sentences(tab, :worst_case)[0] == "0.050 +0.015 −0.025"
   expect tab.texts(css(".worst_case .caution")) == []
-  expect offer(tab, :statistical)[0] == "0.050 +0.043 −0.050"
+  expect sentences(tab, :statistical)[0] == "0.050 +0.043 −0.050"
 }
 
 // Opens the solver on a runout, which closes the gap between a pin and its hole.
@@ -253,7 +249,7 @@ fn solve_runout(size: Str = "0", gap: (Str, Str) = ("0.050", "0.100")) -> Browse
     Row { id: 1, name: "Pin", size: "11.990", over: "0.005", under: "0.005" },
     Row { id: 2, name: "Runout", size, over: "0.010", under: "0.010" },
   ]
-  tab = open_tab("/#{link.fragment_for(Sheet { rows, smallest_gap: gap.0, largest_gap: gap.1 })}")
+  tab = open_sheet(Sheet { rows, smallest_gap: gap.0, largest_gap: gap.1 })
   tab.click("Solve Runout")
   tab
 }
@@ -265,7 +261,7 @@ const wrong_way: List<Text> = [
 
 test "an offset that faces the wrong way is told to turn round, and then gets its offers" {
   tab = solve_runout()
-  expect offer(tab, :worst_case) == wrong_way and offer(tab, :statistical) == wrong_way
+  expect sentences(tab, :worst_case) == wrong_way and sentences(tab, :statistical) == wrong_way
   expect tab.count(css(".option button")) == 0
   tab.click("Close")
   tab.click("Runout closes the gap")
@@ -275,13 +271,13 @@ test "an offset that faces the wrong way is told to turn round, and then gets it
 
 test "a solid part that faces the wrong way isn't told to turn round" {
   tab = solve_runout(size: "0.020")
-  expect offer(tab, :worst_case) == too_short and offer(tab, :statistical) == too_short
+  expect sentences(tab, :worst_case) == too_short and sentences(tab, :statistical) == too_short
 }
 
 test "only the column that has no offer says to turn an offset round" {
   tab = solve_runout(gap: ("0.010", "0.060"))
-  expect offer(tab, :worst_case) == wrong_way
-  expect offer(tab, :statistical)[0] == "0.000 +0.003 −0.043"
+  expect sentences(tab, :worst_case) == wrong_way
+  expect sentences(tab, :statistical)[0] == "0.000 +0.003 −0.043"
   expect tab.texts(css(".statistical .caution"))
     == ["Its lower limit is below zero, which suits an offset but not a solid part."]
 }
@@ -292,5 +288,5 @@ test "an offset that would be over 10 m either way round isn't told to turn" {
   tab.type("Size of Pin", "10000")
   if each(false, true) { tab.click("Runout closes the gap") }
   tab.click("Solve Runout")
-  expect offer(tab, :worst_case) == too_short and offer(tab, :statistical) == too_short
+  expect sentences(tab, :worst_case) == too_short and sentences(tab, :statistical) == too_short
 }

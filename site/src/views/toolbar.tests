@@ -1,32 +1,17 @@
 import json
 import random
 import test_tabs { BrowserTab, TabStorageArea, css, open_blank_tab, open_tab, role }
-import ../link
+import ../page_helpers {
+  choose, copy_link, delete_current, follow_link, link_to, listed, open_example, store_old_save,
+}
 import ../sheet { Sheet }
 import ../shelf { Record }
 
 with test_tabs
 
-fn choose(tab: BrowserTab, item: Str) {
-  tab.click("Stack-ups")
-  tab.click(item)
-}
-
-fn listed(tab: BrowserTab) -> List<Text> {
-  tab.click("Stack-ups")
-  names = tab.texts(role(:menuitemradio))
-  tab.press("escape")
-  names
-}
-
-fn open_dowel(tab: BrowserTab) {
-  choose(tab, "New from an example")
-  tab.click(role(:menuitem, "Press-fit dowel"))
-}
-
 test "a reload keeps the stack-up that's open, even half typed" {
   tab = open_tab("/")
-  open_dowel(tab)
+  open_example(tab, "Press-fit dowel")
   tab.type("Over of Dowel", "0.0x")
   tab.reload()
   expect tab.value("Title") == "Press-fit dowel" and tab.value("Over of Dowel") == "0.0x"
@@ -40,10 +25,11 @@ test "what's typed is saved where a crash can't take it" {
   expect (tab.stored_file("changed/0")?.text() else "").contains("Reamer trial")
 }
 
+const jig_and_vise: List<(Int, Text)> = [(0, `{"title": "Jig"}`), (2, `{"title": "Vise"}`)]
+
 test "stack-ups that an earlier build saved are still there, before and after a change" {
   tab = open_blank_tab()
-  entries = `[{"id": 0, "sheet": {"title": "Jig"}}, {"id": 2, "sheet": {"title": "Vise"}}]`
-  tab.store(:local, "stack-ups", "\{\"entries\": {entries}, \"next_id\": 3, \"last_opened\": 2}")
+  store_old_save(tab, jig_and_vise, last_opened: 2, area: :local)
   tab.visit("/")
   expect tab.value("Title") == "Vise"
   tab.type("Title", "Vise, rev B")
@@ -53,21 +39,18 @@ test "stack-ups that an earlier build saved are still there, before and after a 
 
 test "an earlier build's stack-up stays deleted, and its tab keeps what it had open" {
   tab = open_tab("/")
-  entries = `[{"id": 0, "sheet": {"title": "Jig"}}, {"id": 2, "sheet": {"title": "Vise"}}]`
-  tab.store(:unsent, "stack-ups", "\{\"entries\": {entries}, \"next_id\": 3, \"last_opened\": 2}")
+  store_old_save(tab, jig_and_vise, last_opened: 2)
   tab.store(:session, "open-stack-up", "0")
   tab.reload()
   expect tab.value("Title") == "Jig"
-  choose(tab, "Delete this one…")
-  tab.click("Delete")
+  delete_current(tab)
   tab.reload()
   expect listed(tab) == ["Vise"]
 }
 
 test "the empty sheet that replaces the last one is kept beside the next" {
   tab = open_tab("/")
-  choose(tab, "Delete this one…")
-  tab.click("Delete")
+  delete_current(tab)
   follow_link(open_tab("/"), Sheet { title: "Jig" })
   expect tab.value("Title") == "" and listed(tab) == ["Untitled stack-up", "Jig"]
 }
@@ -119,18 +102,15 @@ test "two tabs that each start a stack-up get one each" {
 
 test "deleting asks first, and the last one leaves an empty sheet" {
   tab = open_tab("/")
-  open_dowel(tab)
+  open_example(tab, "Press-fit dowel")
   choose(tab, "Delete this one…")
   tab.click("Cancel")
   expect listed(tab) == ["Implant test fixture", "Press-fit dowel"]
   for left in ["Implant test fixture", "Untitled stack-up"] {
-    choose(tab, "Delete this one…")
-    tab.click("Delete")
+    delete_current(tab)
     expect listed(tab) == [left]
   }
 }
-
-fn follow_link(tab: BrowserTab, shared: Sheet) { tab.visit("/#{link.fragment_for(shared)}") }
 
 test "two stack-ups with one title are numbered, in the menu and before deleting" {
   (mine, theirs) =
@@ -139,8 +119,7 @@ test "two stack-ups with one title are numbered, in the menu and before deleting
   for shared in [mine, theirs] { follow_link(tab, shared) }
   expect listed(tab) == ["Implant test fixture", "Knee fixture", "Knee fixture (2)"]
   expect tab.value("Title") == "Knee fixture"
-  tab.click("Copy link")
-  expect (tab.copied() else "").ends_with("#{link.fragment_for(theirs)}")
+  expect copy_link(tab) == link_to(theirs)
   choose(tab, "Delete this one…")
   expect tab.is_visible("Delete “Knee fixture (2)”?")
   tab.click("Cancel")
@@ -224,7 +203,7 @@ test "a long title's number isn't cut off, even on a phone" {
 
 test "two tabs can work on two stack-ups without losing either's changes" {
   (first, second) = (open_tab("/"), open_tab("/"))
-  open_dowel(second)
+  open_example(second, "Press-fit dowel")
   first.type("Size of Platen", "7.5")
   second.type("Size of Dowel", "6.1")
   first.type("Over of Platen", "0.2")
@@ -283,7 +262,7 @@ test "one stack-up that can't be read is reported and left alone, and the others
   notice = "Your saved stack-ups couldn't be read. Their text is still in this browser's storage."
   key = each("changed/7", "linked/7")
   tab = open_tab("/")
-  open_dowel(tab)
+  open_example(tab, "Press-fit dowel")
   tab.store_file(key, "\{\"id\": 7, ".bytes)
   tab.reload()
   expect tab.is_visible(notice) and listed(tab) == ["Implant test fixture", "Press-fit dowel"]
@@ -312,7 +291,7 @@ test "undo takes back a run of typing, a removal and a proposal, one at a time" 
 test "undo never reaches into another stack-up, or over another tab's work" {
   tab = open_tab("/")
   tab.click("Remove Platen")
-  open_dowel(tab)
+  open_example(tab, "Press-fit dowel")
   expect tab.is_disabled("Undo")
   tab.click("Remove Dowel")
   expect not tab.is_disabled("Undo")
@@ -325,7 +304,7 @@ test "a removed row can still be brought back after a look at another stack-up" 
   tab.click("Remove Platen")
 
   // The look is taken in this tab, or in a second one.
-  open_dowel(if each(false, true) { open_tab("/") } else { tab })
+  open_example(if each(false, true) { open_tab("/") } else { tab }, "Press-fit dowel")
   choose(tab, "Implant test fixture")
   expect not tab.is_disabled("Undo")
   tab.click("Undo")
