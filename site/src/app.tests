@@ -132,8 +132,8 @@ test "the longest chain of the largest parts is still exact" {
   set_time_limit(120s)
   rows =
     List.filled_by(most_parts, id => Row { id, size: "10000", over: "9999.999", under: "10000" })
-  shared = Sheet { rows, smallest_gap: "-5000", largest_gap: "5000" }
-  tab = open_sheet(shared)
+  sheet = Sheet { rows, smallest_gap: "-5000", largest_gap: "5000" }
+  tab = open_sheet(sheet)
 
   // The squares add up to 52 × 19,999,999², which is more than a float can hold exactly.
   expect figures(tab)[0] == "−1039999.948 to 0.000"

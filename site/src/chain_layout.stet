@@ -20,20 +20,20 @@ pub fn Build.size_of(self, part: Part) -> Int {
 }
 
 // A row that can't be read yet has no part, and takes up no length.
-pub data Link { key id: Id, title: Text, part: Part?, from: Int, to: Int }
+pub data Block { key id: Id, title: Text, part: Part?, from: Int, to: Int }
 
-pub data Layout { links: List<Link>, scale: Scale, gap: Int? }
+pub data Layout { blocks: List<Block>, scale: Scale, gap: Int? }
 
 pub fn lay_out(rows: [Row], build: Build) -> Layout {
-  var links = List<Link>(), end = 0, reach = Limits { low: 0, high: 0 }
+  var blocks = List<Block>(), end = 0, reach = Limits { low: 0, high: 0 }
   for row in rows {
     part = row.part()
     step = part.map(it => it.effect(build.size_of(it))) else 0
-    links.push(Link { id: row.id, title: row.title(), part, from: end, to: end + step })
+    blocks.push(Block { id: row.id, title: row.title(), part, from: end, to: end + step })
     end += step
     reach = Limits { low: min(reach.low, end), high: max(reach.high, end) }
   }
 
-  is_complete = not links.is_empty() and links.all(link => link.part is not none)
-  Layout { links, scale: scale.covering(reach, 2.0), gap: if is_complete { end } else { none } }
+  is_complete = not blocks.is_empty() and blocks.all(block => block.part is not none)
+  Layout { blocks, scale: scale.covering(reach, 2.0), gap: if is_complete { end } else { none } }
 }

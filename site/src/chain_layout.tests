@@ -13,5 +13,5 @@ test "each drawing ends at the gap that the figures give" (parts: Chain) {
   expect lay_out(rows, :tightest).gap == worst_case(parts).low
   layout = lay_out(rows, :loosest)
   expect layout.gap == worst_case(parts).high
-  expect layout.links.all(link => 0.0 < layout.scale.at(F64(link.to)) < 100.0)
+  expect layout.blocks.all(block => 0.0 < layout.scale.at(F64(block.to)) < 100.0)
 }

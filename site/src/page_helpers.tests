@@ -2,11 +2,11 @@
 import codec
 import test_tabs { BrowserTab, TabStorageArea, css, open_tab, role }
 import ./budget { Basis }
-import ./link
+import ./link_text
 import ./samples { knee, older_knee }
 import ./sheet { Sheet }
 
-pub fn link_to(sheet: Sheet) -> Text { "/#{link.fragment_for(sheet)}" }
+pub fn link_to(sheet: Sheet) -> Text { "/#{link_text.fragment_for(sheet)}" }
 
 // Opens a sheet by its link, in a new tab.
 pub fn open_sheet(sheet: Sheet) -> BrowserTab { open_tab(link_to(sheet)) }

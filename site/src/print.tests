@@ -12,8 +12,8 @@ with test_tabs
 const paper_width = 718
 const paper_height = 980
 
-fn printed(shared: Sheet) -> BrowserTab {
-  tab = open_sheet(shared)
+fn printed(sheet: Sheet) -> BrowserTab {
+  tab = open_sheet(sheet)
   tab.resize(paper_width, paper_height)
   tab.set_printing(true)
   tab

@@ -60,7 +60,7 @@ fn Model.take_step(edit self, seat: Int, step: Step, edit dice: random.Rng) {
       @add(seat, Saved { title: "{name}, copy", rows: before.rows })
     }
     :follow_link => {
-      title = "Shared {@saved.size}"
+      title = "Linked {@saved.size}"
       follow_link(tab, Sheet { title })
       @add(seat, Saved { title, rows: 0 })
     }

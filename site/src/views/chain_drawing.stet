@@ -1,7 +1,7 @@
 // The chain, drawn to scale with a lane for each dimension and one for the gap.
 import ../bench
 import ../chain { Part }
-import ../chain_layout { Build, Link, lay_out }
+import ../chain_layout { Block, Build, lay_out }
 import ../millimeters { mm }
 import ../scale { Scale, Span }
 import ./tag { Tag }
@@ -21,12 +21,12 @@ pub view ChainDrawing() {
         }
       </div>
     </header>
-    if @layout.links.is_empty() {
+    if @layout.blocks.is_empty() {
       <p class="nothing">"Each dimension is drawn here, to scale, as you add it."</p>
     } else {
       <ol class="lanes">
-        for link in @layout.links {
-          <Lane link={link} scale={@layout.scale} build={@build}/>
+        for block in @layout.blocks {
+          <Lane block={block} scale={@layout.scale} build={@build}/>
         }
         <GapLane gap={@layout.gap} scale={@layout.scale} build={@build}/>
       </ol>
@@ -34,21 +34,21 @@ pub view ChainDrawing() {
   </section>
 }
 
-view Lane(link: Link, scale: Scale, build: Build) {
-  span = scale.span(link.from, link.to)
+view Lane(block: Block, scale: Scale, build: Build) {
+  span = scale.span(block.from, block.to)
 
   <li class="lane">
-    <div class="label"><Tag id={link.id}/><span>{link.title}</span></div>
+    <div class="label"><Tag id={block.id}/><span>{block.title}</span></div>
     <div class="track">
       <div class="datum" style.left="{scale.at(0.0)}%"></div>
-      <div class="extension" style.left="{scale.at(F64(link.to))}%"></div>
+      <div class="extension" style.left="{scale.at(F64(block.to))}%"></div>
       <div
-        class="block {link.part?.direction.name else "unread"}"
+        class="block {block.part?.direction.name else "unread"}"
         style.left="{span.left}%"
         style.width="{span.width}%"
       >
         <span class="note {note_place(span)}">
-          if link.part is some(part) { <SizeNote part={part} build={build}/> } else { "?" }
+          if block.part is some(part) { <SizeNote part={part} build={build}/> } else { "?" }
         </span>
       </div>
     </div>

@@ -67,8 +67,8 @@ test "an equal tolerance isn't offered on the strength of another's estimate" {
     Row { id: 2, name: "Runout", size: "0.004", over: "0.001", under: "0" },
     Row { id: 3, name: "Plunger", size: "10", over: "0.001", under: "0.001" },
   ]
-  shared = Sheet { rows, smallest_gap: "0.007", largest_gap: "0.017" }
-  tab = open_sheet(shared)
+  sheet = Sheet { rows, smallest_gap: "0.007", largest_gap: "0.017" }
+  tab = open_sheet(sheet)
   tab.click("Solve Plunger")
 
   // The first offer centers the gap, 3.59 deviations from each limit. At ±0.001 it's 3 from one.

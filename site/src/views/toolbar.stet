@@ -5,7 +5,7 @@ import widgets/menus
 import ../bench
 import ../examples
 import ../listing
-import ../sharing
+import ../state/links
 import ../sheet { Sheet }
 
 pub view Toolbar() {
@@ -32,7 +32,7 @@ pub view Toolbar() {
       class="icon ghost"
       aria-label="Copy link"
       data-tip="Copy a link to this stack-up"
-      on.click={sharing.copy_link()}
+      on.click={links.copy_link()}
     >
       <Icon name={icons.link}/>
     </button>

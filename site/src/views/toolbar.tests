@@ -116,7 +116,7 @@ test "two stack-ups with one title are numbered, in the menu and before deleting
   (mine, theirs) =
     (Sheet { title: "Knee fixture" }, Sheet { title: "Knee fixture", largest_gap: "0.300" })
   tab = open_tab("/")
-  for shared in [mine, theirs] { follow_link(tab, shared) }
+  for sent in [mine, theirs] { follow_link(tab, sent) }
   expect listed(tab) == ["Implant test fixture", "Knee fixture", "Knee fixture (2)"]
   expect tab.value("Title") == "Knee fixture"
   expect copy_link(tab) == link_to(theirs)

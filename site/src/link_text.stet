@@ -7,7 +7,7 @@ const prefix = "stack-up="
 
 pub fn fragment_for(sheet: Sheet) -> Text { prefix + codec.base64_url(json.encode(sheet)) }
 
-pub fn is_shared(fragment: Str) -> Bool { fragment.starts_with(prefix) }
+pub fn is_stackup_link(fragment: Str) -> Bool { fragment.starts_with(prefix) }
 
 pub fn sheet_in(fragment: Str) -> Sheet? {
   bytes = try codec.from_base64(try fragment.strip_prefix(prefix))
@@ -15,6 +15,6 @@ pub fn sheet_in(fragment: Str) -> Sheet? {
 }
 
 test "any name and any entry survive a link" (title: Text, row: sheet.Row) {
-  shared = Sheet { title, rows: [row] }
-  expect sheet_in(fragment_for(shared)) == shared
+  sent = Sheet { title, rows: [row] }
+  expect sheet_in(fragment_for(sent)) == sent
 }

@@ -1,11 +1,11 @@
 import json
 import test_tabs { BrowserTab, css, open_blank_tab, open_tab }
-import ./examples
-import ./page_helpers {
+import ../examples
+import ../page_helpers {
   choose, delete_current, follow_link, link_to, listed, open_sheet, send_to_colleague,
   store_old_save,
 }
-import ./sheet { Sheet }
+import ../sheet { Sheet }
 
 with test_tabs
 
@@ -80,14 +80,14 @@ test "a link stays open and saved, beside whatever earlier work comes back after
   (jig, vise, clamp) = (Sheet { title: "Jig" }, Sheet { title: "Vise" }, Sheet { title: "Clamp" })
   found: List<Sheet> = each([], [jig], [jig, vise])
   latest: List<Sheet> = each([clamp], [jig, clamp], [clamp, Sheet { title: "Gauge" }, jig])
-  shared = each(examples.all[2], examples.fixture, vise)
+  sent = each(examples.all[2], examples.fixture, vise)
   if not found.is_empty() { store_all(open_tab("/"), found) }
-  tab = open_sheet(shared)
-  expect tab.is_visible("Opened “{shared.title}” from the link.")
+  tab = open_sheet(sent)
+  expect tab.is_visible("Opened “{sent.title}” from the link.")
   store_all(tab, latest)
   for _ in 0..2 {
-    expect tab.value("Title") == shared.title
-    expect listed(tab) == (latest + [shared]).map(it => it.title)
+    expect tab.value("Title") == sent.title
+    expect listed(tab) == (latest + [sent]).map(it => it.title)
     tab.reload()
   }
 }

@@ -2,13 +2,13 @@
 import browser { window }
 import router
 import widgets/toasts
-import ./bench
-import ./link
+import ../bench
+import ../link_text
 
 pub action copy_link() {
   skip if running
 
-  address = "{window.origin}{router.url.cut('#').0}#{link.fragment_for(bench.current)}"
+  address = "{window.origin}{router.url.cut('#').0}#{link_text.fragment_for(bench.current)}"
   if await Clipboard.write(address) {
     toasts.show("Copied a link that holds this whole stack-up.", kind: :success)
   } else {
@@ -16,12 +16,12 @@ pub action copy_link() {
   }
 }
 
-// A shared stack-up goes beside the saved ones, and never over one of them.
-task open_shared_link {
+// A link's stack-up goes beside the saved ones, and never over one of them.
+task follow_link_in_address {
   restart on router.fragment()
 
-  if not link.is_shared(router.fragment()) { return }
-  if link.sheet_in(router.fragment()) is some(sheet) {
+  if not link_text.is_stackup_link(router.fragment()) { return }
+  if link_text.sheet_in(router.fragment()) is some(sheet) {
     await until not bench.is_loading
     bench.follow_link(sheet)
 
