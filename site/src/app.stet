@@ -3,8 +3,8 @@ import widgets/dialog
 import widgets/shortcuts { Command }
 import widgets/toasts
 import widgets/tooltips
-import ./bench { Travel }
 import ./sheet { untitled }
+import ./state/bench { Travel }
 import ./views/chain_drawing { ChainDrawing }
 import ./views/contributors { Contributors }
 import ./views/editor { Editor }

@@ -11,7 +11,7 @@ pub fn link_to(sheet: Sheet) -> Text { "/#{link_text.fragment_for(sheet)}" }
 // Opens a sheet by its link, in a new tab.
 pub fn open_sheet(sheet: Sheet) -> BrowserTab { open_tab(link_to(sheet)) }
 
-pub fn follow_link(tab: BrowserTab, sheet: Sheet) { tab.visit(link_to(sheet)) }
+pub fn visit_link(tab: BrowserTab, sheet: Sheet) { tab.visit(link_to(sheet)) }
 
 pub fn copy_link(tab: BrowserTab) -> Text {
   tab.click("Copy link")

@@ -2,8 +2,8 @@
 import browser { window }
 import router
 import widgets/toasts
-import ../bench
 import ../link_text
+import ./bench
 
 pub action copy_link() {
   skip if running

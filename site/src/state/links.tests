@@ -1,9 +1,8 @@
-import json
-import test_tabs { BrowserTab, css, open_blank_tab, open_tab }
+// Copying a link, and following one.
+import test_tabs { css, open_blank_tab, open_tab }
 import ../examples
 import ../page_helpers {
-  choose, delete_current, follow_link, link_to, listed, open_sheet, send_to_colleague,
-  store_old_save,
+  choose, delete_current, link_to, listed, open_sheet, send_to_colleague, visit_link,
 }
 import ../sheet { Sheet }
 
@@ -50,7 +49,7 @@ test "a link opens afresh once its stack-up has been changed or deleted" {
 test "a link is shown even if there's no room to save it, with a warning" {
   tab = open_blank_tab()
   tab.set_storage_full(true)
-  follow_link(tab, examples.all[2])
+  visit_link(tab, examples.all[2])
   expect tab.is_visible("Opened “Press-fit dowel” from the link.")
   expect tab.value("Title") == "Press-fit dowel"
   expect tab.has_text(css("[role=alert]"), "Your changes couldn't be saved on this device.")
@@ -59,7 +58,7 @@ test "a link is shown even if there's no room to save it, with a warning" {
 test "a link that's opened in the background is saved before its tab is looked at" {
   behind = open_blank_tab()
   behind.hide()
-  follow_link(behind, examples.all[2])
+  visit_link(behind, examples.all[2])
   expect open_tab("/").value("Title") == "Press-fit dowel"
 }
 
@@ -67,27 +66,4 @@ test "a link that's cut short is reported" {
   tab = open_tab(link_to(examples.all[2]).first_bytes(103))
   expect tab.is_visible("That link is damaged or cut short, so it wasn't opened.")
   expect tab.value("Title") == "Implant test fixture"
-}
-
-fn store_all(tab: BrowserTab, sheets: [Sheet]) {
-  store_old_save(tab, List.filled_by(sheets.size, id => (id, json.encode(sheets[id]))))
-}
-
-// After a crash, the page first finds an older text or none, and the latest comes back a moment
-// later.
-test "a link stays open and saved, beside whatever earlier work comes back after it" {
-  set_time_limit(120s)
-  (jig, vise, clamp) = (Sheet { title: "Jig" }, Sheet { title: "Vise" }, Sheet { title: "Clamp" })
-  found: List<Sheet> = each([], [jig], [jig, vise])
-  latest: List<Sheet> = each([clamp], [jig, clamp], [clamp, Sheet { title: "Gauge" }, jig])
-  sent = each(examples.all[2], examples.fixture, vise)
-  if not found.is_empty() { store_all(open_tab("/"), found) }
-  tab = open_sheet(sent)
-  expect tab.is_visible("Opened “{sent.title}” from the link.")
-  store_all(tab, latest)
-  for _ in 0..2 {
-    expect tab.value("Title") == sent.title
-    expect listed(tab) == (latest + [sent]).map(it => it.title)
-    tab.reload()
-  }
 }

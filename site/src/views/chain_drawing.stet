@@ -1,9 +1,9 @@
 // The chain, drawn to scale with a lane for each dimension and one for the gap.
-import ../bench
 import ../chain { Part }
 import ../chain_layout { Block, Build, lay_out }
 import ../millimeters { mm }
 import ../scale { Scale, Span }
+import ../state/bench
 import ./tag { Tag }
 
 pub view ChainDrawing() {

@@ -1,11 +1,11 @@
 // The parts, ranked by how much each one makes the gap vary.
 import fields
 import extra/data_table
-import ../bench
 import ../chain { most_parts }
 import ../ranking { Percent }
 import ../sheet { Id }
 import ../stackup { Stackup }
+import ../state/bench
 import ../wording { microns }
 import ./tag { Tag }
 

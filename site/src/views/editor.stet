@@ -1,11 +1,11 @@
 // The fields: a row for each dimension, and the gap that they have to leave.
 import icons { Icon }
 import extra/sortable { Sortable }
-import ../bench
 import ../chain { most_parts }
 import ../millimeters { Mistake }
 import ../proposal { below_zero_caution, callout }
 import ../sheet { End, Measure, Row, letter }
+import ../state/bench
 import ../wording
 import ./offers { Caution }
 import ./tag { Tag }

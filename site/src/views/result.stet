@@ -1,8 +1,8 @@
 // The verdict, and the figures behind it.
 import icons { Icon }
-import ../bench
 import ../fit { Answer, Required, Verdict }
 import ../millimeters { mm }
+import ../state/bench
 import ../wording
 import ./gap_chart { GapChart }
 

@@ -2,13 +2,13 @@
 import fields
 import extra/data_table
 import ../allocation { allocate, largest_shared, shared_dimensions }
-import ../bench
 import ../budget { Basis }
 import ../chain { Chain, Finest, Part, most_parts }
 import ../millimeters { mm }
 import ../proposal { callout }
 import ../sheet { Id, letter }
 import ../stackup { Dimension, Stackup }
+import ../state/bench
 import ./editor { LengthField }
 import ./offers { Caution, Columns, Forecast, NoOffer, OffersDialog }
 import ./tag { Tag }

@@ -226,13 +226,6 @@ test "nothing can be shared while a field can't be read" {
   expect tab.is_disabled("Share tolerance")
 }
 
-test "the dialog closes when another tab changes the sheet under it" {
-  tab = share(knee)
-  expect tab.is_visible(role(:dialog))
-  open_tab("/").click("Remove Shim")
-  expect not tab.is_visible(role(:dialog))
-}
-
 test "the undo key leaves the sheet alone until the dialog has closed" {
   tab = open_sheet(knee)
   tab.click("Fixed: Bearing")

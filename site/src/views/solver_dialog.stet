@@ -1,11 +1,11 @@
 // The widest tolerance for one dimension, by the worst case and by statistics, side by side.
-import ../bench
 import ../budget { Basis }
 import ../chain { Part }
 import ../fit { Required, Verdict }
 import ../proposal { Offer, band_change, callout, cautions, solve }
 import ../sheet { letter }
 import ../stackup { Dimension, Stackup }
+import ../state/bench
 import ../wording { microns, range }
 import ./offers { Badge, Caution, Columns, Forecast, Misfits, NoOffer, OffersDialog }
 

@@ -2,9 +2,9 @@
 import icons { Icon }
 import widgets/dialog
 import widgets/menus
-import ../bench
 import ../examples
 import ../listing
+import ../state/bench
 import ../state/links
 import ../sheet { Sheet }
 

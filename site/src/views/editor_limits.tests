@@ -1,12 +1,12 @@
 // Typing a part's limits in its size, on the page.
 import random
 import test_tabs { BrowserTab, css, open_tab }
-import ./chain { most_parts }
-import ./page_helpers {
+import ../chain { most_parts }
+import ../page_helpers {
   copy_link, explanation, figures, headline, link_to, open_sheet, send_to_colleague,
 }
-import ./samples { knee, pin_in_hole }
-import ./sheet { Measure, Row, Sheet }
+import ../samples { knee, pin_in_hole }
+import ../sheet { Measure, Row, Sheet }
 
 with test_tabs
 

@@ -1,12 +1,35 @@
-// Takes drawn steps in two tabs, and compares both with a plain model after each. A stack-up is
-// known here by its title and its number of rows.
+// Two tabs that are open at the same time.
 import random
 import test_tabs { BrowserTab, css, open_tab }
-import ./page_helpers { choose, follow_link }
-import ./sheet { Sheet }
+import ../page_helpers { choose, listed, open_example, visit_link }
+import ../sheet { Sheet }
 
 with test_tabs
 
+test "two tabs that each start a stack-up get one each" {
+  item = each("Duplicate this one", "New stack-up")
+  (first, second) = (open_tab("/"), open_tab("/"))
+  choose(first, item)
+  choose(second, item)
+  first.type("Title", "Thin shim")
+  second.type("Title", "Thick shim")
+  expect listed(first) == ["Implant test fixture", "Thin shim", "Thick shim"]
+}
+
+test "two tabs can work on two stack-ups without losing either's changes" {
+  (first, second) = (open_tab("/"), open_tab("/"))
+  open_example(second, "Press-fit dowel")
+  first.type("Size of Platen", "7.5")
+  second.type("Size of Dowel", "6.1")
+  first.type("Over of Platen", "0.2")
+  choose(second, "Implant test fixture")
+  expect second.value("Size of Platen") == "7.500" and second.value("Over of Platen") == "0.2"
+  choose(first, "Press-fit dowel")
+  expect first.value("Size of Dowel") == "6.100"
+}
+
+// The rest takes random steps in two tabs, and compares both with a plain model after each. A
+// stack-up is known here by its title and its number of rows.
 type Step = add_row | undo | redo | start_new | duplicate | follow_link | open | reload
 
 data Saved { title: Text, rows: Int }
@@ -61,7 +84,7 @@ fn Model.take_step(edit self, seat: Int, step: Step, edit dice: random.Rng) {
     }
     :follow_link => {
       title = "Linked {@saved.size}"
-      follow_link(tab, Sheet { title })
+      visit_link(tab, Sheet { title })
       @add(seat, Saved { title, rows: 0 })
     }
     :open => {

@@ -3,12 +3,12 @@ import storage
 import extra/sortable { Move }
 import extra/undo { History }
 import widgets/toasts
-import ./chain { Chain, Part }
-import ./examples
-import ./old_shelf { OldShelf }
-import ./sheet { End, Id, Measure, Sheet }
-import ./shelf { Entry, Record, Shelf, id_count }
-import ./stackup
+import ../chain { Chain, Part }
+import ../examples
+import ../old_shelf { OldShelf }
+import ../sheet { End, Id, Measure, Sheet }
+import ../shelf { Entry, Record, Shelf, id_count }
+import ../stackup
 
 live changed = storage.records<Record>("changed", on.outside_change: start_afresh())
 live linked = storage.records<Record>("linked", on.outside_change: start_afresh())

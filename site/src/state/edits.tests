@@ -2,7 +2,7 @@
 // model uses none of the page's rules, and finds the worst case by trying every extreme build.
 import random
 import test_tabs { BrowserTab, css, open_tab }
-import ./page_helpers { figures, headline }
+import ../page_helpers { figures, headline }
 
 with test_tabs
 
