@@ -1,7 +1,7 @@
 import test_tabs { css, open_tab }
 import ./chain { most_parts }
 import ./examples
-import ./page_helpers { explanation, figures, headline, open_sheet }
+import ./page_helpers { explanation, figures, headline, open_example, open_sheet }
 import ./sheet { Row, Sheet }
 
 with test_tabs
@@ -19,6 +19,18 @@ test "the page opens on a fixture that fits only statistically" {
     "0.100", "Under 1 in a million",
   ]
   expect tab.texts(css(".figures .out")) == ["10 µm too tight"]
+}
+
+test "the gearbox example misses on both sides, and its bearings tie in the ranking" {
+  tab = open_tab("/")
+  open_example(tab, "Gearbox shaft end float")
+  expect headline(tab) == "Too many won't fit"
+  expect figures(tab)[..3]
+    == ["−0.050 to 0.590", "150 µm too tight or 290 µm too loose", "0.133 to 0.407"]
+  expect figures(tab)[4..] == ["0.150", "About 25%"]
+  expect tab.texts(css(".ranking .name"))
+    == ["Housing", "Front bearing", "Rear bearing", "Gasket", "Shaft shoulders", "Cover spigot"]
+  expect tab.texts(css(".ranking td:first-child")) == ["1", "2", "2", "4", "5", "6"]
 }
 
 test "the verdict follows the required gap, to the micron" {

@@ -1,6 +1,6 @@
 // When a dialog closes by itself.
 import test_tabs { css, open_tab, role }
-import ../page_helpers { open_sheet }
+import ../page_helpers { open_sheet, visit_link }
 import ../samples { knee }
 
 with test_tabs
@@ -30,4 +30,14 @@ test "the sharing dialog closes when another tab changes the sheet under it" {
   expect tab.is_visible(role(:dialog))
   open_tab("/").click("Remove Shim")
   expect not tab.is_visible(role(:dialog))
+}
+
+test "the solver closes when a link is followed in its tab" {
+  tab = open_tab("/")
+  tab.click("Solve Platen")
+  expect tab.is_visible(role(:dialog))
+
+  // The knee fixture has a row with Platen's letter too.
+  visit_link(tab, knee)
+  expect tab.value("Title") == "Knee fixture" and not tab.is_visible(role(:dialog))
 }

@@ -1,6 +1,6 @@
 // Undo and redo.
-import test_tabs { open_tab }
-import ../page_helpers { choose, open_example }
+import test_tabs { BrowserTab, css, open_tab }
+import ../page_helpers { choose, figures, open_example }
 
 with test_tabs
 
@@ -52,4 +52,20 @@ test "typing again after an undo is a new step" {
     tab.click("Undo")
     expect tab.value("Name of E") == "Platen"
   }
+}
+
+fn letters(tab: BrowserTab) -> Text { tab.texts(css(".lane .tag")).join("") }
+
+test "a move of two places is one step to undo, and is saved" {
+  set_time_limit(120s)
+  tab = open_tab("/")
+  tab.focus("Move Platen")
+  for key in ["space", "up", "up", "space"] { tab.press(key) }
+  expect letters(tab) == "ABECDF"
+  tab.click("Undo")
+  expect letters(tab) == "ABCDEF" and tab.is_disabled("Undo")
+  tab.click("Redo")
+  expect letters(tab) == "ABECDF"
+  tab.reload()
+  expect letters(tab) == "ABECDF" and figures(tab)[0] == "0.050 to 0.230"
 }

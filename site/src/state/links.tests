@@ -2,7 +2,8 @@
 import test_tabs { css, open_blank_tab, open_tab }
 import ../examples
 import ../page_helpers {
-  choose, delete_current, link_to, listed, open_sheet, send_to_colleague, visit_link,
+  choose, delete_current, explanation, headline, link_to, listed, open_sheet, send_to_colleague,
+  visit_link,
 }
 import ../sheet { Sheet }
 
@@ -18,6 +19,15 @@ test "a link carries the stack-up to another browser, and leaves what's saved th
   expect other.value("Title") == "Mine now"
   choose(other, "Implant test fixture")
   expect other.value("Size of Platen") == "8.000"
+}
+
+test "a link carries a mistake as it was typed" {
+  tab = open_tab("/")
+  tab.type("Size of Platen", "8..")
+  other = send_to_colleague(tab)
+  expect tab.is_visible("Copied a link that holds this whole stack-up.")
+  expect other.value("Size of Platen") == "8.." and headline(other) == "No answer yet"
+  expect explanation(other) == "Size of Platen: Enter a number of millimeters, such as 12.5."
 }
 
 test "a colleague's version, opened in another tab, doesn't take this tab over at a reload" {
@@ -66,4 +76,12 @@ test "a link that's cut short is reported" {
   tab = open_tab(link_to(examples.all[2]).first_bytes(103))
   expect tab.is_visible("That link is damaged or cut short, so it wasn't opened.")
   expect tab.value("Title") == "Implant test fixture"
+}
+
+test "a damaged link leaves the open stack-up and its undo alone" {
+  tab = open_tab("/")
+  tab.click("Remove Platen")
+  tab.visit("/#stack-up=abc")
+  expect tab.is_visible("That link is damaged or cut short, so it wasn't opened.")
+  expect tab.value("Title") == "Implant test fixture" and tab.is_enabled("Undo")
 }

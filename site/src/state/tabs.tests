@@ -1,7 +1,8 @@
 // Two tabs that are open at the same time.
 import random
-import test_tabs { BrowserTab, css, open_tab }
-import ../page_helpers { choose, listed, open_example, visit_link }
+import test_tabs { BrowserTab, css, open_tab, role }
+import ../page_helpers { choose, delete_current, listed, open_example, open_sheet, visit_link }
+import ../samples { pin_in_hole }
 import ../sheet { Sheet }
 
 with test_tabs
@@ -26,6 +27,20 @@ test "two tabs can work on two stack-ups without losing either's changes" {
   expect second.value("Size of Platen") == "7.500" and second.value("Over of Platen") == "0.2"
   choose(first, "Press-fit dowel")
   expect first.value("Size of Dowel") == "6.100"
+}
+
+test "a tab whose stack-up is deleted in another goes to the newest, with no solver or undo" {
+  first = open_tab("/")
+  for title in ["Jig", "Vise", "Clamp"] { visit_link(first, Sheet { ..pin_in_hole, title }) }
+  second = open_sheet(Sheet { ..pin_in_hole, title: "Jig" })
+  second.type("Size of Pin", "11.975")
+  second.click("Solve Pin")
+  expect second.is_visible(role(:dialog)) and second.is_enabled("Undo")
+  choose(first, "Jig")
+  delete_current(first)
+  expect first.value("Title") == "Clamp" and second.value("Title") == "Clamp"
+  expect not second.is_visible(role(:dialog)) and second.is_disabled("Undo")
+  expect listed(second) == ["Implant test fixture", "Vise", "Clamp"]
 }
 
 // The rest takes random steps in two tabs, and compares both with a plain model after each. A

@@ -1,7 +1,7 @@
 import test_tabs { BrowserTab, css, open_tab, role, wait }
 import ../page_helpers {
-  Arrival, choose, figures, fixed_parts, headline, in_column, open_older_knee, open_sheet,
-  send_to_colleague, sentences,
+  Arrival, choose, figures, fixed_parts, headline, in_column, open_example, open_older_knee,
+  open_sheet, send_to_colleague, sentences,
 }
 import ../samples { knee, odd_bands, shimmed }
 import ../sheet { Row, Sheet }
@@ -101,6 +101,19 @@ test "with its pocket fixed the base plate is adjusted, and with all fixed nothi
   tab.click("Share tolerance")
   expect tab.texts(css("dialog p")) == ["Every part is fixed or is an offset."]
   expect tab.count(css("dialog input, dialog select, .option")) == 0
+}
+
+test "with its bearings fixed, the gearbox example only gets a likely offer" {
+  tab = open_tab("/")
+  open_example(tab, "Gearbox shaft end float")
+  for name in ["Front bearing", "Rear bearing"] { tab.click("Fixed: {name}") }
+  tab.click("Share tolerance")
+  expect sentences(tab, :worst_case) == no_sharing
+  expect offered(tab, :statistical) == [
+    "81.930 ±0.039", "0.500 ±0.024", "6.000 ±0.014",
+    "Stays (fixed)", "46.350 ±0.019", "Stays (fixed)",
+  ]
+  expect in_column(tab, :statistical, ".caution") == ["Housing moves from 82.000 to 81.930."]
 }
 
 test "where a thin shim stops the loosening, both columns are guaranteed, and nothing moves" {

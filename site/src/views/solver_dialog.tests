@@ -1,9 +1,13 @@
 import test_tabs { BrowserTab, css, open_tab, role }
-import ../page_helpers { headline, in_column, open_sheet, sentences }
+import ../page_helpers { figures, headline, in_column, open_example, open_sheet, sentences }
 import ../samples
 import ../sheet { Row, Sheet }
 
 with test_tabs
+
+fn buttons(tab: BrowserTab, basis: Basis) -> List<Text> { in_column(tab, basis, "button") }
+
+fn badges(tab: BrowserTab, basis: Basis) -> List<Text> { in_column(tab, basis, ".promise") }
 
 test "choosing a dimension offers a guaranteed tolerance, and a wider one that isn't" {
   tab = open_tab("/")
@@ -98,6 +102,27 @@ test "a new size is proposed in place of a negative tolerance" {
   expect tab.value("Size of Ground shim") == "3.885" and headline(tab) == "Guaranteed to fit"
 }
 
+test "a press fit is solved like any other" {
+  tab = open_tab("/")
+  open_example(tab, "Press-fit dowel")
+  tab.click("Solve Dowel")
+  expect buttons(tab, :worst_case) == ["Use 6.019 +0.011 −0.002", "Or 6.019 ±0.002"]
+  expect buttons(tab, :statistical) == ["Use 6.019 +0.015 −0.006", "Or 6.019 ±0.005"]
+  tab.click("Use 6.019 +0.011 −0.002")
+  expect headline(tab) == "Guaranteed to fit"
+  expect figures(tab)[..2] == ["−0.030 to −0.005", "0 µm to spare"]
+}
+
+test "when the others leave room for only a perfect part, that's offered with a caution" {
+  tab = open_tab("/")
+  tab.type("Smallest gap", "0.055")
+  tab.type("Largest gap", "0.225")
+  tab.click("Solve Ground shim")
+  expect buttons(tab, :worst_case) == ["Use 3.900 ±0.000"]
+  expect in_column(tab, :worst_case, ".caution")
+    == ["That leaves no tolerance at all, which no shop can hold."]
+}
+
 test "when the others leave no room it says so, and another dimension can be chosen" {
   tab = open_tab("/")
   tab.type("Largest gap", "0.2")
@@ -169,10 +194,6 @@ fn solve_shim(
   tab.click("Solve Shim")
   tab
 }
-
-fn buttons(tab: BrowserTab, basis: Basis) -> List<Text> { in_column(tab, basis, "button") }
-
-fn badges(tab: BrowserTab, basis: Basis) -> List<Text> { in_column(tab, basis, ".promise") }
 
 const stops_at_zero = "Its lower limit stops at zero."
 
