@@ -9,6 +9,7 @@ import ../old_shelf { OldShelf }
 import ../sheet { End, Id, Measure, Sheet }
 import ../shelf { Entry, Record, Shelf, id_count }
 import ../stackup
+import ./dialogs
 
 live changed = storage.records<Record>("changed", on.outside_change: start_afresh())
 live linked = storage.records<Record>("linked", on.outside_change: start_afresh())
@@ -65,11 +66,6 @@ task remember_what_is_open {
 
   @remembered_id.set(@open_id)
 }
-
-// The dimension that the solver is open on.
-pub var solving: Id? = none
-
-pub var is_sharing_tolerance = false
 
 // What this tab can undo in each stack-up, and the sheet that those steps have led to.
 data Trail { history: History<Sheet> = History.new(), sheet: Sheet = Sheet {} }
@@ -145,8 +141,7 @@ fn start_afresh() {
   if @is_loading { return }
   @open_id = @current_id
   @typing_in = none
-  stop_solving()
-  stop_sharing_tolerance()
+  dialogs.close()
 
   // Once another tab has changed a sheet, undoing a step here would erase that tab's work.
   on_shelf = @entries
@@ -224,25 +219,14 @@ pub fn remove_row(id: Id) { change(it => it.remove_row(id)) }
 
 pub fn move_row(move: Move<Id>) { change(it => it = it.moved(move)) }
 
-pub fn solve_for(id: Id) { @solving = id }
-
-pub fn stop_solving() { @solving = none }
-
 // Takes one of the solver's proposals.
 pub fn accept(id: Id, part: Part) {
   change(it => it = it.with_part(id, part))
-  stop_solving()
+  dialogs.close()
 }
-
-pub fn share_tolerance() {
-  stop_solving()
-  @is_sharing_tolerance = true
-}
-
-pub fn stop_sharing_tolerance() { @is_sharing_tolerance = false }
 
 // Takes a shared tolerance, which has a part for each row.
 pub fn accept_all(parts: Chain) {
   change(it => it = it.with_parts(parts))
-  stop_sharing_tolerance()
+  dialogs.close()
 }

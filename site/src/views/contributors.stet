@@ -6,6 +6,7 @@ import ../ranking { Percent }
 import ../sheet { Id }
 import ../stackup { Stackup }
 import ../state/bench
+import ../state/dialogs
 import ../wording { microns }
 import ./tag { Tag }
 
@@ -58,7 +59,7 @@ view Ranking(stackup: Stackup) {
         "place" => "{line.place}"
         "title" => <span class="part">
           <Tag id={line.id}/>
-          <button class="link name" on.click={bench.solve_for(line.id)}>{line.title}</button>
+          <button class="link name" on.click={dialogs.open(:solver(line.id))}>{line.title}</button>
         </span>
         "band" => "{microns(line.band)}"
         "worst" => <Share kind="worst" percent={line.worst}/>

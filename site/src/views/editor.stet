@@ -6,6 +6,7 @@ import ../millimeters { Mistake }
 import ../proposal { below_zero_caution, callout }
 import ../sheet { End, Measure, Row, letter }
 import ../state/bench
+import ../state/dialogs
 import ../wording
 import ./offers { Caution }
 import ./tag { Tag }
@@ -53,7 +54,7 @@ pub view Editor() {
         class="share-tolerance"
         data-tip="Work out all the parts that aren't fixed at once"
         disabled={bench.ready is none}
-        on.click={bench.share_tolerance()}
+        on.click={dialogs.open(:share_tolerance)}
       >
         <Icon name={icons.chart_pie}/>
         "Share tolerance"
@@ -106,7 +107,7 @@ view RowFields(row: Row) {
         aria-label="Solve {title}"
         data-tip="Find the widest tolerance that this can have"
         disabled={bench.ready is none}
-        on.click={bench.solve_for(row.id)}
+        on.click={dialogs.open(:solver(row.id))}
       >
         "Solve"
       </button>

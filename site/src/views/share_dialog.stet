@@ -9,6 +9,7 @@ import ../proposal { callout }
 import ../sheet { Id, letter }
 import ../stackup { Dimension, Stackup }
 import ../state/bench
+import ../state/dialogs
 import ./editor { LengthField }
 import ./offers { Caution, Columns, Forecast, NoOffer, OffersDialog }
 import ./tag { Tag }
@@ -17,10 +18,10 @@ pub view ShareDialog() {
   // Escape takes the field away without leaving it.
   fn close() {
     bench.finish_typing()
-    bench.stop_sharing_tolerance()
+    dialogs.close()
   }
 
-  if not bench.is_sharing_tolerance { return }
+  if dialogs.shown != :share_tolerance { return }
 
   stackup = bench.ready else return
 

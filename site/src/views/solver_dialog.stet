@@ -6,22 +6,24 @@ import ../proposal { Offer, band_change, callout, cautions, solve }
 import ../sheet { letter }
 import ../stackup { Dimension, Stackup }
 import ../state/bench
+import ../state/dialogs
 import ../wording { microns, range }
 import ./offers { Badge, Caution, Columns, Forecast, Misfits, NoOffer, OffersDialog }
 
 const no_tolerance = "No tolerance would do"
 
 pub view SolverDialog() {
+  some(:solver(id)) = dialogs.shown else return
   stackup = bench.ready else return
-  dimension = stackup.dimension(bench.solving else return) else return
+  dimension = stackup.dimension(id) else return
 
-  <OffersDialog class="solver" label="Widest tolerance" on.close={bench.stop_solving()}>
+  <OffersDialog class="solver" label="Widest tolerance" on.close={dialogs.close()}>
     view title() {
       <h2>"Widest tolerance for"</h2>
       <select
         aria-label="Dimension to solve"
         value={dimension.id}
-        on.change={bench.solve_for(value)}
+        on.change={dialogs.open(:solver(value))}
       >
         for choice in stackup.dimensions {
           <option value="{choice.id}">"{letter(choice.id)} · {choice.title}"</option>
@@ -63,7 +65,7 @@ view Option(stackup: Stackup, dimension: Dimension, basis: Basis) {
     }
     :no_room(reason) => {
       <NoOffer headline={no_tolerance} reason={reason}/>
-      <footer><button on.click={bench.share_tolerance()}>"Share tolerance"</button></footer>
+      <footer><button on.click={dialogs.open(:share_tolerance)}>"Share tolerance"</button></footer>
     }
     :out_of_reach(reason) => <NoOffer headline={no_tolerance} reason={reason}/>
   }
