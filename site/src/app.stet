@@ -4,7 +4,9 @@ import widgets/shortcuts { Command }
 import widgets/toasts
 import widgets/tooltips
 import ./sheet { untitled }
-import ./state/bench { Travel }
+import ./state/bench
+import ./state/edits
+import ./state/history { Travel }
 import ./views/chain_drawing { ChainDrawing }
 import ./views/contributors { Contributors }
 import ./views/editor { Editor }
@@ -27,7 +29,7 @@ view Page() {
 
   <div
     class="app"
-    on.keydown={if @listener.press(event, commands) is some(direction) { bench.travel(direction) }}
+    on.keydown={if @listener.press(event, commands) is some(direction) { edits.travel(direction) }}
   >
     <header class="top">
       <h1><Icon name={icons.ruler_dimension_line}/>"Will the Parts Fit?"</h1>
@@ -37,7 +39,7 @@ view Page() {
         placeholder={untitled}
         autocomplete="off"
         value={bench.current.title}
-        on.input={bench.set_title(value)}
+        on.input={edits.set_title(value)}
       />
       // A field has only one line, so this takes its place on paper.
       <p class="printed-title">{bench.current.name()}</p>

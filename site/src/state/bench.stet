@@ -1,15 +1,13 @@
-// The stack-up that's open, and every way to change it. Each change is saved at once.
+// The saved stack-ups, and which of them this tab has open.
 import storage
-import extra/sortable { Move }
-import extra/undo { History }
 import widgets/toasts
-import ../chain { Chain, Part }
 import ../examples
 import ../old_shelf { OldShelf }
-import ../sheet { End, Id, Measure, Sheet }
+import ../sheet { Sheet }
 import ../shelf { Entry, Record, Shelf, id_count }
 import ../stackup
 import ./dialogs
+import ./history
 
 live changed = storage.records<Record>("changed", on.outside_change: start_afresh())
 live linked = storage.records<Record>("linked", on.outside_change: start_afresh())
@@ -66,17 +64,6 @@ task remember_what_is_open {
 
   @remembered_id.set(@open_id)
 }
-
-// What this tab can undo in each stack-up, and the sheet that those steps have led to.
-data Trail { history: History<Sheet> = History.new(), sheet: Sheet = Sheet {} }
-var trails = Map<Int, Trail>()
-
-// A run of keys in one field is one step to undo.
-type Field = title | name(Id) | measure(Id, Measure) | gap(End) | finest
-var typing_in: Field? = none
-
-pub live can_undo = @trails.get(@current_id)?.history.can_undo() else false
-pub live can_redo = @trails.get(@current_id)?.history.can_redo() else false
 
 live open_entry = @shelf.entry(@open_id)
 
@@ -140,93 +127,13 @@ fn take_in_earlier() {
 fn start_afresh() {
   if @is_loading { return }
   @open_id = @current_id
-  @typing_in = none
+  history.end_typing()
   dialogs.close()
-
-  // Once another tab has changed a sheet, undoing a step here would erase that tab's work.
-  on_shelf = @entries
-  @trails.retain((id, trail) => on_shelf.has(Entry { id, sheet: trail.sheet }))
+  history.forget_outdated(@entries)
 }
 
-fn save(sheet: Sheet) {
+pub fn save(sheet: Sheet) {
   id = @current_id
   write(id, sheet)
-  if edit @trails.get(id) is some(trail) { trail.sheet = sheet }
-}
-
-fn change(make_change: fn(edit Sheet), field: Field? = none) {
-  var sheet = copy @current
-  make_change(edit sheet)
-  if sheet == @current { return }
-  if field is none or field != @typing_in {
-    (id, before) = (@current_id, @current)
-    @trails.get_or_insert(id, Trail {}).history.record(before)
-  }
-
-  @typing_in = field
-  save(sheet)
-}
-
-pub type Travel = undo | redo
-
-pub fn travel(direction: Travel) {
-  var sheet = copy @current
-  if edit @trails.get(@current_id) is some(trail) {
-    if direction == :undo { trail.history.undo(edit sheet) } else { trail.history.redo(edit sheet) }
-  }
-
-  @typing_in = none
-  if sheet != @current { save(sheet) }
-}
-
-pub fn set_title(text: Str) { change(it => it.title = text, field: :title) }
-
-pub fn set_name(id: Id, text: Str) {
-  change(it => it.change_row(id, row => row.name = text), field: :name(id))
-}
-
-pub fn set_measure(id: Id, measure: Measure, text: Str) {
-  change(it => it.change_row(id, row => row.enter(measure, text)), field: :measure(id, measure))
-}
-
-pub fn set_gap(end: End, text: Str) { change(it => it.enter_gap(end, text), field: :gap(end)) }
-
-pub fn set_finest(text: Str) { change(it => it.finest_tolerance = text, field: :finest) }
-
-// Shows how the numbers were read, once someone has left a field. It's no step of its own.
-pub fn finish_typing() {
-  @typing_in = none
-  if @current.tidied() != @current { save(@current.tidied()) }
-}
-
-pub fn use_limits(id: Id) { change(it => it = it.with_limits_used(id)) }
-
-pub fn flip(id: Id) {
-  change(it => it.change_row(id, row => row.direction = row.direction.opposite()))
-}
-
-pub fn set_fixed(id: Id, is_fixed: Bool) {
-  change(it => it.change_row(id, row => row.is_fixed = is_fixed))
-}
-
-pub fn add_row() -> Id? {
-  var id: Id? = none
-  change(it => id = it.add_row())
-  id
-}
-
-pub fn remove_row(id: Id) { change(it => it.remove_row(id)) }
-
-pub fn move_row(move: Move<Id>) { change(it => it = it.moved(move)) }
-
-// Takes one of the solver's proposals.
-pub fn accept(id: Id, part: Part) {
-  change(it => it = it.with_part(id, part))
-  dialogs.close()
-}
-
-// Takes a shared tolerance, which has a part for each row.
-pub fn accept_all(parts: Chain) {
-  change(it => it = it.with_parts(parts))
-  dialogs.close()
+  history.note_saved(id, sheet)
 }

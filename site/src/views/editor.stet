@@ -7,13 +7,14 @@ import ../proposal { below_zero_caution, callout }
 import ../sheet { End, Measure, Row, letter }
 import ../state/bench
 import ../state/dialogs
+import ../state/edits
 import ../wording
 import ./offers { Caution }
 import ./tag { Tag }
 
 pub view Editor() {
   fn add_row() {
-    if bench.add_row() is some(id) { Window.focus("name-{id}") }
+    if edits.add_row() is some(id) { Window.focus("name-{id}") }
   }
 
   <section class="panel editor" aria-labelledby="editor-title" tabindex="-1">
@@ -41,7 +42,7 @@ pub view Editor() {
       label="Dimensions"
       by_handle_only
       class="rows"
-      on.move={bench.move_row(value)}
+      on.move={edits.move_row(value)}
     >
       view row(row) { <RowFields row={row}/> }
     </Sortable>
@@ -85,7 +86,7 @@ view RowFields(row: Row) {
         placeholder="Dimension {letter(row.id)}"
         autocomplete="off"
         value={row.name}
-        on.input={bench.set_name(row.id, value)}
+        on.input={edits.set_name(row.id, value)}
       />
     </div>
     <DirectionButton row={row}/>
@@ -96,8 +97,8 @@ view RowFields(row: Row) {
         hint={measure.label}
         text={row.entry(measure)}
         mistake={row.mistake(measure)}
-        on.enter={bench.set_measure(row.id, measure, value)}
-        on.use_limits={bench.use_limits(row.id)}
+        on.enter={edits.set_measure(row.id, measure, value)}
+        on.use_limits={edits.use_limits(row.id)}
       />
     }
     <FixedMark row={row}/>
@@ -114,7 +115,7 @@ view RowFields(row: Row) {
       <button
         class="icon ghost small"
         aria-label="Remove {title}"
-        on.click={bench.remove_row(row.id)}
+        on.click={edits.remove_row(row.id)}
       >
         <Icon name={icons.x}/>
       </button>
@@ -132,7 +133,7 @@ view TypedLimits(row: Row) {
 
   <div class="limits" role="group" aria-label="Limits of {row.title()}">
     <span>{row.size}</span>
-    <button class="primary" on.click={bench.use_limits(row.id)}>"Use {callout(part)}"</button>
+    <button class="primary" on.click={edits.use_limits(row.id)}>"Use {callout(part)}"</button>
     if not part.is_solid() {
       <div class="own-line"><Caution text={below_zero_caution}/></div>
     }
@@ -154,7 +155,7 @@ view DirectionButton(row: Row) {
     class.opens={opens}
     aria-label="{row.title()} {row.direction.name} the gap"
     data-tip="Making this longer {if opens { "widens" } else { "narrows" }} the gap. Click to reverse it."
-    on.click={bench.flip(row.id)}
+    on.click={edits.flip(row.id)}
   >
     <Icon name={if opens { icons.arrow_right } else { icons.arrow_left }}/>
     {word}
@@ -168,7 +169,7 @@ view FixedMark(row: Row) {
       type="checkbox"
       aria-label="Fixed: {row.title()}"
       checked={row.is_fixed}
-      on.change={bench.set_fixed(row.id, checked)}
+      on.change={edits.set_fixed(row.id, checked)}
     />
     <span>"Fixed"</span>
   </label>
@@ -193,7 +194,7 @@ view GapField(end: End) {
     may_be_negative
     text={bench.current.gap_entry(end)}
     mistake={bench.current.gap_mistake(end)}
-    on.enter={bench.set_gap(end, value)}
+    on.enter={edits.set_gap(end, value)}
   />
 }
 
@@ -220,9 +221,9 @@ pub view LengthField(
       value={text}
       on.input={on.enter(value)}
       on.keydown.enter={
-        if mistake == :unused_limits { on.use_limits() } else { bench.finish_typing() }
+        if mistake == :unused_limits { on.use_limits() } else { edits.finish_typing() }
       }
-      on.blur={if not is_caret_in_a_length() { bench.finish_typing() }}
+      on.blur={if not is_caret_in_a_length() { edits.finish_typing() }}
     />
   </div>
 }

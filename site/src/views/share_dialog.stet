@@ -10,6 +10,7 @@ import ../sheet { Id, letter }
 import ../stackup { Dimension, Stackup }
 import ../state/bench
 import ../state/dialogs
+import ../state/edits
 import ./editor { LengthField }
 import ./offers { Caution, Columns, Forecast, NoOffer, OffersDialog }
 import ./tag { Tag }
@@ -17,7 +18,7 @@ import ./tag { Tag }
 pub view ShareDialog() {
   // Escape takes the field away without leaving it.
   fn close() {
-    bench.finish_typing()
+    edits.finish_typing()
     dialogs.close()
   }
 
@@ -51,7 +52,7 @@ view Sharing(stackup: Stackup, largest: Dimension) {
         hint="Least"
         text={bench.current.finest_tolerance}
         mistake={mistake}
-        on.enter={bench.set_finest(value)}
+        on.enter={edits.set_finest(value)}
       />
     </label>
     <label class="adjusted">
@@ -85,7 +86,7 @@ view Option(stackup: Stackup, adjusted: Dimension, finest: Finest, basis: Basis)
       }
       <Changes stackup={stackup} parts={found.parts}/>
       <footer>
-        <button class.primary={basis == :worst_case} on.click={bench.accept_all(found.parts)}>
+        <button class.primary={basis == :worst_case} on.click={edits.accept_all(found.parts)}>
           "Use these"
         </button>
       </footer>

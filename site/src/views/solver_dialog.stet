@@ -7,6 +7,7 @@ import ../sheet { letter }
 import ../stackup { Dimension, Stackup }
 import ../state/bench
 import ../state/dialogs
+import ../state/edits
 import ../wording { microns, range }
 import ./offers { Badge, Caution, Columns, Forecast, Misfits, NoOffer, OffersDialog }
 
@@ -48,7 +49,7 @@ view Option(stackup: Stackup, dimension: Dimension, basis: Basis) {
       <footer>
         <button
           class.primary={basis == :worst_case}
-          on.click={bench.accept(dimension.id, found.first.part)}
+          on.click={edits.accept(dimension.id, found.first.part)}
         >
           "Use {callout(found.first.part)}"
         </button>
@@ -59,7 +60,7 @@ view Option(stackup: Stackup, dimension: Dimension, basis: Basis) {
           found={equal}
           verdict_above={found.first.answer.verdict}
           required={stackup.required}
-          on.accept={bench.accept(dimension.id, equal.part)}
+          on.accept={edits.accept(dimension.id, equal.part)}
         />
       }
     }

@@ -5,6 +5,7 @@ import widgets/menus
 import ../examples
 import ../listing
 import ../state/bench
+import ../state/edits
 import ../state/links
 import ../sheet { Sheet }
 
@@ -14,8 +15,8 @@ pub view Toolbar() {
       class="icon ghost"
       aria-label="Undo"
       data-tip="Undo"
-      disabled={not bench.can_undo}
-      on.click={bench.travel(:undo)}
+      disabled={not edits.can_undo}
+      on.click={edits.travel(:undo)}
     >
       <Icon name={icons.undo_2}/>
     </button>
@@ -23,8 +24,8 @@ pub view Toolbar() {
       class="icon ghost"
       aria-label="Redo"
       data-tip="Redo"
-      disabled={not bench.can_redo}
-      on.click={bench.travel(:redo)}
+      disabled={not edits.can_redo}
+      on.click={edits.travel(:redo)}
     >
       <Icon name={icons.redo_2}/>
     </button>
