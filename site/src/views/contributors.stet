@@ -33,9 +33,9 @@ pub view Contributors() {
   <section class="panel" aria-labelledby="contributors-title">
     <header>
       <h2 id="contributors-title">"Where the variation comes from"</h2>
-      if bench.ready is not none { <p>"Choose a part to solve it"</p> }
+      if bench.stackup is not none { <p>"Choose a part to solve it"</p> }
     </header>
-    if bench.ready is some(stackup) {
+    if bench.stackup is some(stackup) {
       <Ranking stackup={stackup}/>
     } else {
       <p class="muted">"The parts are ranked here once every field is filled in."</p>

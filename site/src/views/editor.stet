@@ -54,7 +54,7 @@ pub view Editor() {
       <button
         class="share-tolerance"
         data-tip="Work out all the parts that aren't fixed at once"
-        disabled={bench.ready is none}
+        disabled={bench.stackup is none}
         on.click={dialogs.open(:share_tolerance)}
       >
         <Icon name={icons.chart_pie}/>
@@ -107,7 +107,7 @@ view RowFields(row: Row) {
         class="small solve"
         aria-label="Solve {title}"
         data-tip="Find the widest tolerance that this can have"
-        disabled={bench.ready is none}
+        disabled={bench.stackup is none}
         on.click={dialogs.open(:solver(row.id))}
       >
         "Solve"

@@ -9,7 +9,7 @@ import ./gap_chart { GapChart }
 pub view Result() {
   <section class="panel result" aria-label="Result">
     <div class="verdict tone-{bench.answer?.verdict.name else "waiting"}" role="status">
-      if bench.answer is some(answer) and bench.ready is some(stackup) {
+      if bench.answer is some(answer) and bench.stackup is some(stackup) {
         <VerdictIcon verdict={answer.verdict}/>
         <h2>{answer.verdict.headline}</h2>
         <p>{wording.explanation(answer, stackup.required)}</p>
@@ -19,7 +19,7 @@ pub view Result() {
         <p>{wording.next_step(bench.current)}</p>
       }
     </div>
-    if bench.answer is some(answer) and bench.ready is some(stackup) {
+    if bench.answer is some(answer) and bench.stackup is some(stackup) {
       <GapChart answer={answer} required={stackup.required.limits()}/>
       <Figures answer={answer} required={stackup.required}/>
     } else {

@@ -24,7 +24,7 @@ pub view ShareDialog() {
 
   if dialogs.shown != :share_tolerance { return }
 
-  stackup = bench.ready else return
+  stackup = bench.stackup else return
 
   <OffersDialog class="share-dialog" label="Share tolerance" on.close={close()}>
     view title() { <h2>"Share tolerance"</h2> }

@@ -15,7 +15,7 @@ const no_tolerance = "No tolerance would do"
 
 pub view SolverDialog() {
   some(:solver(id)) = dialogs.shown else return
-  stackup = bench.ready else return
+  stackup = bench.stackup else return
   dimension = stackup.dimension(id) else return
 
   <OffersDialog class="solver" label="Widest tolerance" on.close={dialogs.close()}>
