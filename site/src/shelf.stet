@@ -56,8 +56,7 @@ pub fn Shelf.entries(self) -> List<Entry> {
   found.sorted_by(it => @rank(it.id))
 }
 
-// The entry with this id, or the newest if that one has been deleted. An empty sheet takes the
-// place of the last one, so that there's always one to show.
+// The entry with this id, or the newest if that one has been deleted.
 pub fn Shelf.entry(self, id: Int) -> Entry {
   claim every entry in @entries() {
     if entry.id == id { result == entry }
@@ -66,7 +65,29 @@ pub fn Shelf.entry(self, id: Int) -> Entry {
   claim @sheet(result.id) == result.sheet or (@record(result.id) is none and @entries().is_empty())
 
   if @sheet(id) is some(sheet) { return Entry { id, sheet } }
-  @entries().last() else Entry { id: @unused_id(id_count), sheet: Sheet {} }
+  @entries().last() else @stand_in()
+}
+
+// When the last stack-up has been deleted, an empty sheet stands in for it, so that there's always
+// one to show. Its id isn't random, so that tabs which need it at the same moment agree on it, and
+// is past those that new stack-ups pick from, so that none is added over it before it's saved.
+fn Shelf.stand_in(self) -> Entry { Entry { id: @unused_id(id_count), sheet: Sheet {} } }
+
+pub fn Shelf.entries_or_stand_in(self) -> List<Entry> {
+  match @entries() {
+    [] => [@stand_in()]
+    saved => saved
+  }
+}
+
+// What to write to delete a stack-up. If it's the last, the stand-in is saved too, or it would
+// vanish as soon as another was added.
+pub fn Shelf.records_for_deleting(self, id: Int) -> List<Record> {
+  deletion = @record_for(id, none)
+  if @entries().any(it => it.id != id) { return [deletion] }
+  after = @with_change(deletion)
+  stand_in = after.stand_in()
+  [deletion, after.record_for(stand_in.id, stand_in.sheet)]
 }
 
 pub fn Shelf.unused_id(self, first_choice: Int) -> Int {

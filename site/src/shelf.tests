@@ -13,6 +13,18 @@ test "an id isn't used again, so a late save can't land on another stack-up" {
   expect shelf.entries() == [] and shelf.unused_id(0) == 2
 }
 
+test "only deleting the last stack-up saves an empty one, under an id that's never been used" {
+  var shelf = Shelf { earlier: [titled(0, "Jig"), titled(1, "Vise")] }
+  for (id, left) in [
+    (0, titled(1, "Vise")),
+    (1, titled(id_count, "")),
+    (id_count, titled(id_count + 1, "")),
+  ] {
+    for record in shelf.records_for_deleting(id) { shelf = shelf.with_change(record) }
+    expect shelf.entries() == [left]
+  }
+}
+
 test "earlier stack-ups keep their order, and new ones follow as they're added" {
   var shelf = Shelf { earlier: [titled(7, "Jig"), titled(2, "Vise"), titled(4, "Clamp")] }
   shelf.write(90, Sheet { title: "Gauge" })

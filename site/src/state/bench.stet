@@ -26,11 +26,7 @@ task remember_what_is_open {
 
 live open_entry = @saved.shelf.entry(@open_id)
 
-pub live entries = match @saved.shelf.entries() {
-  [] => [@open_entry]
-  listed => listed
-}
-
+pub live entries = @saved.shelf.entries_or_stand_in()
 pub live current_id = @open_entry.id
 pub live current = @open_entry.sheet
 
@@ -57,9 +53,6 @@ pub fn duplicate() { add(Sheet { ..@current, title: "{@current.name()}, copy" })
 
 pub fn delete(id: Int) {
   @saved.delete(id)
-
-  // The empty sheet that stands in for the last one is saved, or the next one added would oust it.
-  if @saved.shelf.entries().is_empty() { @saved.write(@current_id, @current) }
   open(@current_id)
 }
 

@@ -27,7 +27,7 @@ pub helper in_browser(on.outside_change, on.old_save_change) {
   pub live is_loading = @changed.is_loading or @linked.is_loading
   pub live is_saving_link = not @linked.is_saved and not @linked.has_failed
 
-  pub fn write(id: Int, take sheet: Sheet?) { @changed.set("{id}", @shelf.record_for(id, sheet)) }
+  pub fn write(id: Int, sheet: Sheet) { @changed.set("{id}", @shelf.record_for(id, sheet)) }
 
   // Returns the new stack-up's id.
   pub fn add(sheet: Sheet) -> Int {
@@ -44,7 +44,7 @@ pub helper in_browser(on.outside_change, on.old_save_change) {
   }
 
   pub fn delete(id: Int) {
-    write(id, none)
+    for record in @shelf.records_for_deleting(id) { @changed.set("{record.id}", record) }
     @linked.remove("{id}")
   }
 
