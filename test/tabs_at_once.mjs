@@ -1,5 +1,5 @@
 #!/usr/bin/env node
-// In each round, three tabs take a drawn step at the same moment. Every step has to count: each tab
+// In each round, three tabs take a random step at the same moment. Every step has to count: each tab
 // shows what its own step led to, and every menu lists what a plain set of titles says, once each.
 import assert from "node:assert/strict"
 import { serve, withBrowser } from "./support/browser.mjs"
@@ -44,7 +44,7 @@ const changes = {
 }
 
 let seed = 1
-function draw(steps) {
+function pick(steps) {
   seed = seed * 48271 % 2147483647
   return Object.values(steps)[seed % Object.keys(steps).length]
 }
@@ -53,7 +53,7 @@ await withBrowser(async browser => {
   const seats = []
   for (const name of "abc") seats.push({ name, tab: await browser.blankTab(), isAlone: false })
   for (let round = 1; round <= 20; round++) {
-    const steps = seats.map(seat => draw(seat.isAlone ? { ...links, ...changes } : links))
+    const steps = seats.map(seat => pick(seat.isAlone ? { ...links, ...changes } : links))
     console.log(`round ${round}: ${steps.map(it => it.name).join(", ")}`)
     await Promise.all(seats.map((seat, at) => steps[at](seat, round)))
     await Promise.all(seats.map(async ({ tab, title }) => {

@@ -97,7 +97,7 @@ pub fn allocation_on(
   sizes = fitting_sizes(stackup, adjusted, terms, basis)
   adjusted_size = adjusted.part.middle().clamp(sizes.low, sizes.high)
   parts = stackup.dimensions.map(it => {
-    terms.redrawn(it, if it.id == adjusted.id { adjusted_size } else { it.part.middle() })
+    terms.part_for(it, if it.id == adjusted.id { adjusted_size } else { it.part.middle() })
   })
 
   answer = fit.answer(parts, stackup.required)
@@ -172,7 +172,7 @@ pub fn Terms.width(self, dimensions: [Dimension], basis: Basis) -> Int {
   }
 }
 
-fn Terms.redrawn(self, dimension: Dimension, size: Int) -> Part {
+fn Terms.part_for(self, dimension: Dimension, size: Int) -> Part {
   if not dimension.is_shared() { return dimension.part }
   tolerance = @tolerance(dimension.part)
   Part { direction: dimension.part.direction, size, over: tolerance, under: tolerance }

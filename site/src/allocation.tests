@@ -9,10 +9,10 @@ import ./stackup { read }
 fn stackup_of(sheet: Sheet) -> Stackup { read(sheet) else panic("the sheet is complete") }
 
 fn outcome(sheet: Sheet, basis: Basis, adjusted: Id? = none) -> Outcome {
-  ready = stackup_of(sheet)
-  dimension = if adjusted is some(id) { ready.dimension(id) } else { largest_shared(ready) }
+  stackup = stackup_of(sheet)
+  dimension = if adjusted is some(id) { stackup.dimension(id) } else { largest_shared(stackup) }
   finest = sheet.finest() else panic("it can be read")
-  allocate(ready, dimension else panic("a part is shared"), finest, basis)
+  allocate(stackup, dimension else panic("a part is shared"), finest, basis)
 }
 
 // The percentage, and what each shared part is offered.
@@ -97,16 +97,22 @@ test "the longest chain of the widest bands is shared exactly" {
 }
 
 // A slow model, from the rules' own words. It tries every percentage and every size, and asks the
-// page's verdict about each. The drawn chains are so short that no size over this would fit.
+// page's verdict about each. The random chains are so short that no size over this would fit.
 const largest_size_tried = 200
 
 fn model_shares(row: Dimension) -> Bool { not row.is_fixed and row.part.size - row.part.under >= 0 }
 
 fn model_middle(part: Part) -> Int { ((part.size - part.under) + (part.size + part.over)) / 2 }
 
-fn model_parts(ready: Stackup, adjusted: Id, size: Int, percent: Int, finest: Int) -> List<Part>? {
+fn model_parts(
+  stackup: Stackup,
+  adjusted: Id,
+  size: Int,
+  percent: Int,
+  finest: Int,
+) -> List<Part>? {
   var parts = List<Part>()
-  for row in ready.dimensions {
+  for row in stackup.dimensions {
     var part = row.part
     if model_shares(row) {
       part.size = if row.id == adjusted { size } else { model_middle(row.part) }
@@ -122,7 +128,7 @@ fn model_parts(ready: Stackup, adjusted: Id, size: Int, percent: Int, finest: In
 }
 
 fn model_offer(
-  ready: Stackup,
+  stackup: Stackup,
   adjusted: Dimension,
   finest: Int,
   basis: Basis,
@@ -132,12 +138,12 @@ fn model_offer(
   var last_tried: List<Part>? = none
   for percent in reverse 0..=1000 {
     // Most percentages give the same tolerances as the one before.
-    tried = model_parts(ready, adjusted.id, largest_size_tried, percent, finest)
+    tried = model_parts(stackup, adjusted.id, largest_size_tried, percent, finest)
     if tried is none or tried == last_tried { continue }
     last_tried = tried
     for size in sizes {
-      parts = model_parts(ready, adjusted.id, size, percent, finest) else continue
-      verdict = fit.verdict(parts, ready.required)
+      parts = model_parts(stackup, adjusted.id, size, percent, finest) else continue
+      verdict = fit.verdict(parts, stackup.required)
       if verdict == :guaranteed or (basis == :statistical and verdict == :likely) {
         return (percent, parts)
       }
@@ -148,7 +154,7 @@ fn model_offer(
 }
 
 // Its numbers aren't all spelled as the page would, which shows whether a row was written again.
-fn drawn_sheet(edit dice: random.Rng) -> Sheet {
+fn random_sheet(edit dice: random.Rng) -> Sheet {
   rows = List.filled_by(1 + dice.below(4), id => Row {
     id,
     direction: if dice.below(2) == 0 { :opens } else { :closes },
@@ -169,30 +175,30 @@ test "sharing agrees with trying everything, in any order, and writes just what 
 ) {
   set_time_limit(120s)
   var dice = random.new(seed)
-  (sheet, finest) = (drawn_sheet(edit dice), 1 + dice.below(6))
-  ready = stackup_of(sheet)
-  choices = ready.dimensions.filter(model_shares)
-  expect shared_dimensions(ready) == choices
+  (sheet, finest) = (random_sheet(edit dice), 1 + dice.below(6))
+  stackup = stackup_of(sheet)
+  choices = stackup.dimensions.filter(model_shares)
+  expect shared_dimensions(stackup) == choices
   if choices.is_empty() { return }
   adjusted = choices[dice.below(choices.size)]
-  found = allocate(ready, adjusted, finest, basis)
+  found = allocate(stackup, adjusted, finest, basis)
   turned =
     allocate(stackup_of(Sheet { ..sheet, rows: sheet.rows.reversed() }), adjusted, finest, basis)
   match found {
     :offered(offered) => {
-      expect model_offer(ready, adjusted, finest, basis) == (offered.percent, offered.parts)
+      expect model_offer(stackup, adjusted, finest, basis) == (offered.percent, offered.parts)
       expect turned == :offered(Allocation { ..offered, parts: offered.parts.reversed() })
       after = sheet.with_parts(offered.parts)
       expect stackup_of(after).parts() == offered.parts
       expect stackup_of(after).answer() == offered.answer
-      for at, row in ready.dimensions {
+      for at, row in stackup.dimensions {
         expect model_shares(row) or after.rows[at] == sheet.rows[at]
       }
     }
     :refused(would_take) => {
       tolerances = List.filled_by(finest, it => it + 1)
       expect would_take
-        == tolerances.last_where(it => model_offer(ready, adjusted, it, basis) is not none)
+        == tolerances.last_where(it => model_offer(stackup, adjusted, it, basis) is not none)
       expect would_take != finest and turned == found
     }
   }

@@ -148,7 +148,7 @@ proof fn the_sums_agree(
   }
 }
 
-// The badge, the chart and the estimate of misfits are all drawn from the offer's answer.
+// The badge, the chart and the estimate of misfits all come from the offer's answer.
 pub proof fn taking_an_offer_gives_what_was_shown(
   sheet: Sheet,
   before: Stackup,
@@ -166,7 +166,7 @@ pub proof fn taking_an_offer_gives_what_was_shown(
     and identical(after.answer(), found.answer)
 }
 
-// The harm to rule out: someone takes an offer, and the sheet then redraws a part that she has
+// The harm to rule out: someone takes an offer, and the sheet then rewrites a part that she has
 // bought, or asks her shop for what it can't hold or for a part that's shorter than nothing. This
 // names the fields as they're typed.
 pub proof fn sharing_asks_for_nothing_that_cannot_be_had(

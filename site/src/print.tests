@@ -61,7 +61,7 @@ test "limits that haven't been used are printed whole, without their button" {
 }
 
 // Some of these words are longer than a line.
-fn drawn_words(edit dice: random.Rng) -> Text {
+fn random_words(edit dice: random.Rng) -> Text {
   List
     .filled_by(5 + dice.below(10), _ => "W{dice.below(100)}".repeat(1 + dice.below(6).pow(2)))
     .join(" ")
@@ -71,10 +71,10 @@ fn drawn_words(edit dice: random.Rng) -> Text {
 test "whatever is typed is somewhere on the printout in full" {
   set_time_limit(120s)
   var dice = random.new(each(1..=3)), typed = copy examples.fixture
-  typed.title = drawn_words(edit dice)
+  typed.title = random_words(edit dice)
   (typed.smallest_gap, typed.largest_gap) = ("4999.998", "4999.999")
   for edit row in typed.rows {
-    row.name = drawn_words(edit dice)
+    row.name = random_words(edit dice)
     for measure in Measure.all { row.enter(measure, "{1000 + dice.below(9000)}.125") }
   }
 

@@ -8,7 +8,7 @@ import ./sheet { Sheet }
 import ./solver_proofs { may_replace }
 import ./stackup { Dimension, Stackup, read }
 
-// The badge, the chart and the estimate of misfits are all drawn from the first offer's answer.
+// The badge, the chart and the estimate of misfits all come from the first offer's answer.
 pub proof fn a_proposal_gives_the_answer_shown(
   sheet: Sheet,
   before: Stackup,

@@ -3,7 +3,7 @@
 import json { Json }
 import extra/sortable/moves { Move }
 import ./chain { Direction, Finest, Length, Part, most_parts }
-import ./drawn { centered, read_limits }
+import ./typed_limits { centered, read_limits }
 import ./fit { Gap, Required }
 import ./millimeters { Mistake, entry, is_signed, read_finest, read_gap, read_length }
 
@@ -100,7 +100,7 @@ fn limits_mistake(text: Str) -> Mistake {
 }
 
 // What the row would become, if its size holds a drawing's limits.
-pub fn Row.drawn_part(self) -> Part? {
+pub fn Row.part_from_limits(self) -> Part? {
   // The page says to press Enter exactly when there's a button, and never has an answer then.
   claim (result is not none) == (@mistake(:size) == :unused_limits)
   claim if result is not none { @part() is none }
@@ -249,7 +249,7 @@ pub fn Sheet.with_part(self, id: Id, part: Part) -> Sheet {
 
 // The same sheet, with the limits in this row's size written out as its three numbers.
 pub fn Sheet.with_limits_used(self, id: Id) -> Sheet {
-  part = @rows.first_where(row => row.id == id)?.drawn_part() else return self
+  part = @rows.first_where(row => row.id == id)?.part_from_limits() else return self
   @with_part(id, part)
 }
 
@@ -258,7 +258,7 @@ pub fn Sheet.with_limits_used(self, id: Id) -> Sheet {
 pub fn Sheet.with_parts(self, parts: [Part]) -> Sheet {
   require parts.size == @rows.size
   claim identical(result, Sheet { ..self, rows: result.rows }) and result.rows.size == @rows.size
-  claim every i, row in @rows { result.rows[i].is_redrawn_from(row, parts[i]) }
+  claim every i, row in @rows { result.rows[i].is_rewritten_from(row, parts[i]) }
 
   var rows: List<Row> = copy @rows
   for at, part in parts {
@@ -268,7 +268,7 @@ pub fn Sheet.with_parts(self, parts: [Part]) -> Sheet {
   Sheet { ..self, rows }
 }
 
-pub spec fn Row.is_redrawn_from(self, before: Row, part: Part) -> Bool {
+pub spec fn Row.is_rewritten_from(self, before: Row, part: Part) -> Bool {
   @part() == part
     and @id == before.id
     and @name == before.name

@@ -78,7 +78,7 @@ test "limits in a size withhold its part, outlast tidying, and replace over and 
 test "there's nothing to use in a plain size, a mistake, another field or a missing row" {
   row = Row { id: 0, size: each("12", "", "3/8", "12.0/"), over: "0.01/0.02", under: "1 +1/0" }
   sheet = Sheet { rows: [row] }
-  expect row.drawn_part() is none and sheet.with_limits_used(each(0, 1)) == sheet
+  expect row.part_from_limits() is none and sheet.with_limits_used(each(0, 1)) == sheet
 }
 
 test "signed deviations in over or under get the advice that points to the size" {
@@ -108,7 +108,7 @@ fn readings(text: Str) -> List<(Int?, Mistake?, Part?)> {
   var found: List<(Int?, Mistake?, Part?)> = [(sheet.finest(), sheet.finest_mistake(), none)]
   for end in End.all { found.push((sheet.gap(end), sheet.gap_mistake(end), none)) }
   for measure in Measure.all {
-    found.push((row.length(measure), row.mistake(measure), row.drawn_part()))
+    found.push((row.length(measure), row.mistake(measure), row.part_from_limits()))
   }
 
   found

@@ -66,7 +66,7 @@ pub proof fn order_never_changes_the_figures(
   ranking.order_never_changes_the_ranking(after.bands(), before.bands())
 }
 
-pub proof fn order_never_changes_the_dialog(
+pub proof fn order_never_changes_the_solver(
   moved: Sheet,
   sheet: Sheet,
   after: Stackup,

@@ -29,7 +29,7 @@ pub fn widest(others: Chain, part: Part, required: Required, basis: Basis) -> So
   :found(spanning(part, Limits { low: 0, high: band }))
 }
 
-// The part, drawn again so that it may be made at exactly these sizes.
+// The part, rewritten so that it may be made at exactly these sizes.
 fn spanning(part: Part, sizes: Limits) -> Part {
   middle = (sizes.low + sizes.high).floor_div(2).clamp(0, longest)
   size = if sizes.low <= part.size <= sizes.high { part.size } else { middle }

@@ -76,12 +76,12 @@ fn take_offer(tab: BrowserTab, edit model: Model, at: Int, is_guaranteed: Bool, 
   badge = badges[if is_equal { badges.size - 1 } else { 0 }]
   expect badges.count(it => it == badge) == 1
   tab.click(css("{option} button", text: label))
-  model.pieces[at].redraw(label.words().list()[1..])
+  model.pieces[at].copy_callout(label.words().list()[1..])
   expect badge == model.headline()
   expect badge == "Guaranteed to fit" or (not is_guaranteed and badge.starts_with("Likely"))
 }
 
-fn Piece.redraw(edit self, callout: [Str]) {
+fn Piece.copy_callout(edit self, callout: [Str]) {
   numbers = callout.map(word => {
     word.bytes.filter(byte => byte.is_digit()).utf8_lossy().to_int()
       else panic("“{word}” isn't a number")
@@ -103,7 +103,7 @@ fn share(tab: BrowserTab, edit model: Model, is_guaranteed: Bool) {
     edit piece = model.pieces[at]
     expect (offered == "Stays (fixed)") == piece.is_fixed
     if offered.starts_with("Stays") { continue }
-    piece.redraw(offered.words().list())
+    piece.copy_callout(offered.words().list())
     expect piece.over == piece.under and 5 <= piece.under <= piece.size
   }
 
@@ -123,7 +123,7 @@ fn type_limits(tab: BrowserTab, edit piece: Piece, typed: Str, first: Int, secon
   (piece.size, piece.over, piece.under) = (size, high - size, size - low)
 
   var shown = copy piece
-  shown.redraw(tab.texts(css(".limits button"))[0].words().list()[1..])
+  shown.copy_callout(tab.texts(css(".limits button"))[0].words().list()[1..])
   expect shown == piece
   tab.press("enter")
   expect tab.is_checked("Fixed: {piece.name}") == piece.is_fixed

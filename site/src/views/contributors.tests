@@ -40,11 +40,11 @@ test "turning the chain end for end, a move at a time, changes no answer or prop
   set_time_limit(120s)
   tab = open_tab("/")
   answers = css(".result, .ranking")
-  (before, proposals) = (tab.texts(answers), dialog_for(tab, "Load cell"))
+  (before, proposals) = (tab.texts(answers), solver_for(tab, "Load cell"))
   for index, row in examples.fixture.rows[..5] {
     tab.focus("Move {row.name}")
     for key in ["space"] + List.filled(5 - index, "down") + ["space"] { tab.press(key) }
-    expect tab.texts(answers) == before and dialog_for(tab, "Load cell") == proposals
+    expect tab.texts(answers) == before and solver_for(tab, "Load cell") == proposals
   }
 
   expect tab.texts(css(".lane .tag")) == ["F", "E", "D", "C", "B", "A"]
@@ -55,7 +55,7 @@ test "turning the chain end for end, a move at a time, changes no answer or prop
   expect tab.is_visible("Guaranteed to fit")
 }
 
-fn dialog_for(tab: BrowserTab, name: Str) -> List<Text> {
+fn solver_for(tab: BrowserTab, name: Str) -> List<Text> {
   tab.click("Solve {name}")
   shown = tab.texts(css(".solver .now, .option"))
   expect shown.size == 3

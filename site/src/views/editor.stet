@@ -120,7 +120,7 @@ view RowFields(row: Row) {
         <Icon name={icons.x}/>
       </button>
     </div>
-    <TypedLimits row={row}/>
+    <LimitsToUse row={row}/>
     for measure in Measure.all {
       <Advice label={measure.label} mistake={row.mistake(measure)}/>
     }
@@ -128,8 +128,8 @@ view RowFields(row: Row) {
 }
 
 // The field is too narrow for limits, so they're shown whole, to be checked against the drawing.
-view TypedLimits(row: Row) {
-  part = row.drawn_part() else return
+view LimitsToUse(row: Row) {
+  part = row.part_from_limits() else return
 
   <div class="limits" role="group" aria-label="Limits of {row.title()}">
     <span>{row.size}</span>

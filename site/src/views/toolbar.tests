@@ -66,9 +66,9 @@ test "whatever their titles, no two lines of the menu read alike" {
     ("Untitled stack-up", "Untitled stack-up"),
   ]
   var dice = random.new(each(1..=8))
-  drawn = List.filled_by(14, _ => titles[dice.below(titles.size)])
+  picked = List.filled_by(14, _ => titles[dice.below(titles.size)])
   tab = open_tab("/")
-  for id, (title, _) in drawn {
+  for id, (title, _) in picked {
     tab.store_file(
       "changed/{id}",
       json.encode(Record { id, place: id, sheet: Sheet { title } }).bytes,
@@ -77,8 +77,8 @@ test "whatever their titles, no two lines of the menu read alike" {
 
   tab.reload()
   lines = listed(tab)
-  expect Set.of(lines).size == drawn.size
-  expect lines == numbered(drawn.map(it => "{it.1}"))
+  expect Set.of(lines).size == picked.size
+  expect lines == numbered(picked.map(it => "{it.1}"))
 }
 
 test "a long title's number isn't cut off, even on a phone" {

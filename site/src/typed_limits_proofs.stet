@@ -1,6 +1,6 @@
 // What typing a drawing's limits, and using them, does to a sheet.
 import ./chain { Length, Limits, Part, longest }
-import ./drawn { read_limits }
+import ./typed_limits { read_limits }
 import ./millimeters { entry, has_decimals, plain, read_deviation, read_length }
 import ./proposal { callout }
 import ./sheet { Id, Row, Sheet }
@@ -43,13 +43,13 @@ pub proof fn using_limits_changes_only_three_numbers(sheet: Sheet, id: Id) {
   claim every i, row in sheet.rows {
     after = used.rows[i]
     after == Row { ..row, size: after.size, over: after.over, under: after.under }
-      and if row.id != id or row.drawn_part() is none { after == row }
+      and if row.id != id or row.part_from_limits() is none { after == row }
   }
 }
 
-// The button's label is "Use", and then the callout of the row's drawn part.
+// The button's label is "Use", and then the callout of the part from the row's limits.
 pub proof fn the_row_gets_what_the_button_showed(sheet: Sheet, at: Size, part: Part) {
-  require at < sheet.rows.size and sheet.rows[at].drawn_part() == part
+  require at < sheet.rows.size and sheet.rows[at].part_from_limits() == part
 
   spec row = sheet.with_limits_used(sheet.rows[at].id).rows[at]
   claim row.part() == part
@@ -71,17 +71,17 @@ pub proof fn the_row_gets_what_the_button_showed(sheet: Sheet, at: Size, part: P
 // The harm to rule out: the row allows a part that the drawing doesn't, or leaves out one that it
 // does, so that a fit is guaranteed or ruled out by a rounding.
 pub proof fn the_row_allows_just_what_the_drawing_does(sheet: Sheet, at: Size, made: Int) {
-  require at < sheet.rows.size and sheet.rows[at].drawn_part() is not none
+  require at < sheet.rows.size and sheet.rows[at].part_from_limits() is not none
 
-  spec drawn = read_limits(sheet.rows[at].size)
+  spec typed = read_limits(sheet.rows[at].size)
   spec row = sheet.with_limits_used(sheet.rows[at].id).rows[at]
-  claim (drawn.low <= made <= drawn.high)
+  claim (typed.low <= made <= typed.high)
     == (-read_length(row.under) <= made - read_length(row.size) <= read_length(row.over))
 }
 
 // A sheet that has an answer has no button, and Enter finds no limits to use in it.
 pub proof fn an_answer_leaves_no_limits_to_use(sheet: Sheet, id: Id) {
   require read(sheet) is not none
-  claim every row in sheet.rows { row.drawn_part() is none }
+  claim every row in sheet.rows { row.part_from_limits() is none }
   claim identical(sheet.with_limits_used(id), sheet)
 }

@@ -3,10 +3,10 @@ import ./chain { Direction, Limits, Part, longest }
 import ./millimeters { Mistake, has_decimals, plain, read_deviation, read_length }
 
 // Limits that a row can hold. Their sum is twice their middle, which needn't be whole.
-pub type Drawn = Limits
+pub type TypedLimits = Limits
   where 0 <= it.low + it.high <= 2 * longest and 0 <= it.high - it.low <= 2 * longest
 
-pub fn read_limits(text: Str) -> Drawn {
+pub fn read_limits(text: Str) -> TypedLimits {
   (first, second) = read_pair(plain(text)) catch mistake {
     fail if mistake is :blank | :not_a_number { Mistake.not_limits } else { mistake }
   }
@@ -31,7 +31,7 @@ fn read_pair(text: Str) -> (Int, Int) {
 
 // The part that's machined to the middle of these limits. If they're an odd number of microns
 // apart, an equal tolerance would move one of them and so the worst case, so over takes the extra.
-pub fn centered(limits: Drawn, direction: Direction) -> Part {
+pub fn centered(limits: TypedLimits, direction: Direction) -> Part {
   claim result.direction == direction
   claim result.size - result.under == limits.low and result.size + result.over == limits.high
   claim result.over - result.under == (limits.high - limits.low) % 2
