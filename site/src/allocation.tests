@@ -1,10 +1,10 @@
 import random
 import ./chain { Direction, most_parts }
 import ./millimeters { entry }
-import ./proposal { callout }
 import ./samples { knee, odd_bands, shimmed }
 import ./sheet { Id, Row, Sheet }
 import ./stackup { read }
+import ./wording { callout }
 
 fn stackup_of(sheet: Sheet) -> Stackup { read(sheet) else panic("the sheet is complete") }
 

@@ -6,7 +6,7 @@ import ./millimeters { mm }
 import ./solver { widest, widest_equal }
 import ./solver_proofs
 import ./stackup { Dimension, Stackup }
-import ./wording { microns }
+import ./wording { below_zero_caution, microns }
 
 // A part for the dimension's row, and the answer that the sheet would then have.
 pub data Offer { part: Part, answer: Answer }
@@ -71,12 +71,6 @@ fn why_out_of_reach(others: Chain, part: Part, required: Required, basis: Basis)
   "It would have to be shorter than nothing, or longer than 10 m. Check the sizes and directions."
 }
 
-// A part as it's written on a drawing.
-pub fn callout(part: Part) -> Text {
-  if part.over == part.under { return "{mm(part.size)} ±{mm(part.over)}" }
-  "{mm(part.size)} +{mm(part.over)} −{mm(part.under)}"
-}
-
 pub fn band_change(now: Part, proposed: Part) -> Text {
   change = proposed.band() - now.band()
   comparison = if change == 0 {
@@ -89,9 +83,6 @@ pub fn band_change(now: Part, proposed: Part) -> Text {
 
   "A band of {microns(proposed.band())}, {comparison} now."
 }
-
-pub const below_zero_caution =
-  "Its lower limit is below zero, which suits an offset but not a solid part."
 
 // What someone should notice before they take a proposal.
 pub fn cautions(now: Part, proposed: Part) -> List<Text> {

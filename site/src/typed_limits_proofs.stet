@@ -2,9 +2,9 @@
 import ./chain { Length, Limits, Part, longest }
 import ./typed_limits { read_limits }
 import ./millimeters { entry, has_decimals, plain, read_deviation, read_length }
-import ./proposal { callout }
 import ./sheet { Id, Row, Sheet }
 import ./stackup { read }
+import ./wording { callout }
 
 pub proof fn two_limits_are_read_in_either_order(text: Str, first: Length, second: Length) {
   require text == "{entry(first)}/{entry(second)}"

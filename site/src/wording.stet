@@ -1,5 +1,5 @@
-// The sentences that explain an answer.
-import ./chain { Limits }
+// The sentences that explain an answer, and the wording that several parts of the page use.
+import ./chain { Limits, Part }
 import ./fit { Answer, Required }
 import ./millimeters { mm }
 import ./sheet { End, Measure, Sheet }
@@ -10,6 +10,15 @@ pub const no_answer = "No answer yet"
 pub fn range(limits: Limits) -> Text { "{mm(limits.low)} to {mm(limits.high)}" }
 
 pub fn microns(count: Int) -> Text { "{count.with_commas()} µm" }
+
+// A part as it's written on a drawing.
+pub fn callout(part: Part) -> Text {
+  if part.over == part.under { return "{mm(part.size)} ±{mm(part.over)}" }
+  "{mm(part.size)} +{mm(part.over)} −{mm(part.under)}"
+}
+
+pub const below_zero_caution =
+  "Its lower limit is below zero, which suits an offset but not a solid part."
 
 pub fn explanation(answer: Answer, required: Required) -> Text {
   claim result.ends_with("so every assembly fits.") == (answer.verdict == :guaranteed) by {

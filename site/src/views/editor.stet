@@ -3,13 +3,12 @@ import icons { Icon }
 import extra/sortable { Sortable }
 import ../chain { most_parts }
 import ../millimeters { Mistake }
-import ../proposal { below_zero_caution, callout }
 import ../sheet { End, Measure, Row, letter }
 import ../state/bench
 import ../state/dialogs
 import ../state/edits
-import ../wording
-import ./offers { Caution }
+import ../wording { below_zero_caution, callout }
+import ./caution { Caution }
 import ./tag { Tag }
 
 pub view Editor() {

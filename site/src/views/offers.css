@@ -36,7 +36,6 @@ h3 { margin: 0; color: var(--muted-foreground); font-size: 0.9rem }
 }
 
 .misfits { font-size: 0.9rem }
-.caution { padding-left: 0.6rem; border-left: 3px solid var(--caution); font-size: 0.9rem; overflow-wrap: anywhere }
 
 @media (max-width: 40rem) {
   .offers { padding: 0.9rem }

@@ -5,7 +5,7 @@ import ../budget { Basis }
 import ../fit { Answer, Required, Verdict }
 import ../wording { misfits }
 import ./gap_chart { GapChart }
-import ./result { VerdictIcon }
+import ./verdict_icon { VerdictIcon }
 
 pub view OffersDialog(label: Str, on.close, title: view(), children: view(), ...dialog) {
   <dialog.Dialog class="offers" aria-label={label} on.close={on.close()} ...>
@@ -48,10 +48,6 @@ pub view Badge(verdict: Verdict) {
 
 pub view Misfits(answer: Answer, required: Required) {
   <p class="misfits">"Expected not to fit: " <b>{misfits(answer, required)}</b></p>
-}
-
-pub view Caution(text: Str) {
-  <p class="caution">{text}</p>
 }
 
 pub view NoOffer(headline: Str, reason: Str) {

@@ -1,10 +1,11 @@
 // The verdict, and the figures behind it.
 import icons { Icon }
-import ../fit { Answer, Required, Verdict }
+import ../fit { Answer, Required }
 import ../millimeters { mm }
 import ../state/bench
 import ../wording
 import ./gap_chart { GapChart }
+import ./verdict_icon { VerdictIcon }
 
 pub view Result() {
   <section class="panel result" aria-label="Result">
@@ -26,15 +27,6 @@ pub view Result() {
       <p class="placeholder">"The gap's limits and its likely spread will be charted here."</p>
     }
   </section>
-}
-
-pub view VerdictIcon(verdict: Verdict) {
-  match verdict {
-    :guaranteed => <Icon name={icons.shield_check}/>
-    :likely => <Icon name={icons.dices}/>
-    :unreliable => <Icon name={icons.triangle_alert}/>
-    :impossible => <Icon name={icons.ban}/>
-  }
 }
 
 view Figures(answer: Answer, required: Required) {

@@ -5,14 +5,15 @@ import ../allocation { allocate, largest_shared, shared_dimensions }
 import ../budget { Basis }
 import ../chain { Chain, Finest, Part, most_parts }
 import ../millimeters { mm }
-import ../proposal { callout }
 import ../sheet { Id, letter }
 import ../stackup { Dimension, Stackup }
 import ../state/bench
 import ../state/dialogs
 import ../state/edits
+import ../wording { callout }
+import ./caution { Caution }
 import ./editor { LengthField }
-import ./offers { Caution, Columns, Forecast, NoOffer, OffersDialog }
+import ./offers { Columns, Forecast, NoOffer, OffersDialog }
 import ./tag { Tag }
 
 pub view ShareDialog() {

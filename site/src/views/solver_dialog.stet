@@ -2,14 +2,15 @@
 import ../budget { Basis }
 import ../chain { Part }
 import ../fit { Required, Verdict }
-import ../proposal { Offer, band_change, callout, cautions, solve }
+import ../proposal { Offer, band_change, cautions, solve }
 import ../sheet { letter }
 import ../stackup { Dimension, Stackup }
 import ../state/bench
 import ../state/dialogs
 import ../state/edits
-import ../wording { microns, range }
-import ./offers { Badge, Caution, Columns, Forecast, Misfits, NoOffer, OffersDialog }
+import ../wording { callout, microns, range }
+import ./caution { Caution }
+import ./offers { Badge, Columns, Forecast, Misfits, NoOffer, OffersDialog }
 
 const no_tolerance = "No tolerance would do"
 
