@@ -17,17 +17,12 @@
 .rows { gap: 0; min-height: 0 }
 .rows > :global(li) { padding: 0.2rem 0; border: 0; background: var(--paper); box-shadow: none }
 
-input:not([type="checkbox"]) { width: 100%; min-width: 0; height: 2.1rem; min-height: 0; padding: 0 0.5rem }
+.name input { width: 100%; min-width: 0; height: 2.1rem; min-height: 0; padding: 0 0.5rem }
 
 .name { display: flex; align-items: center; gap: 0.5rem }
 
 button.direction { height: 2.1rem; justify-content: start }
 button.direction.opens { color: var(--primary-text); background: color-mix(in srgb, var(--primary) 10%, var(--paper)) }
-
-.length { position: relative }
-.length span { position: absolute; top: 50%; left: 0.5rem; color: var(--muted-foreground); translate: 0 -50%; pointer-events: none }
-.length input { font-family: var(--figures); text-align: right }
-.length.blank input { border-style: dashed; border-color: var(--caution) }
 
 .fixed { display: flex; align-items: center; justify-content: center; gap: 0.4rem; align-self: stretch; font-weight: 400 }
 .fixed input { margin: 0 }
@@ -60,8 +55,8 @@ footer {
 .share-tolerance { margin-right: auto; color: var(--primary-text) }
 
 .required { display: flex; align-items: center; gap: 0.5rem; font-weight: 600; white-space: nowrap }
-.required .length { flex: 0 1 5.75rem; font-weight: 400 }
-.required input { max-width: 5.75rem }
+.required :global(.length) { flex: 0 1 5.75rem; font-weight: 400 }
+.required :global(input) { max-width: 5.75rem }
 
 .reminder {
   position: sticky;
@@ -94,7 +89,7 @@ footer {
     .rows > :global(li) { padding: 0.6rem 0 }
     .fields { grid-template-columns: repeat(3, minmax(0, 1fr)); row-gap: 0.35rem }
     .name { grid-area: 1 / 1 / 2 / 4 }
-    .length { grid-row: 2 }
+    .fields :global(.length) { grid-row: 2 }
     .required { flex-wrap: wrap }
     .required > span:first-child { flex-basis: 100% }
     button.direction { grid-area: 3 / 1 }

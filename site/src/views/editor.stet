@@ -9,6 +9,7 @@ import ../state/dialogs
 import ../state/edits
 import ../wording { below_zero_caution, callout }
 import ./caution { Caution }
+import ./length_field { LengthField, is_wrong }
 import ./tag { Tag }
 
 pub view Editor() {
@@ -89,17 +90,9 @@ view RowFields(row: Row) {
       />
     </div>
     <DirectionButton row={row}/>
-    for measure in Measure.all {
-      <LengthField
-        label="{measure.label} of {title}"
-        sign={sign(measure)}
-        hint={measure.label}
-        text={row.entry(measure)}
-        mistake={row.mistake(measure)}
-        on.enter={edits.set_measure(row.id, measure, value)}
-        on.use_limits={edits.use_limits(row.id)}
-      />
-    }
+    <MeasureField row={row} measure={:size} on.enter={use_limits_or_tidy(row)}/>
+    <MeasureField row={row} measure={:over} sign="+" on.enter={edits.finish_typing()}/>
+    <MeasureField row={row} measure={:under} sign="−" on.enter={edits.finish_typing()}/>
     <FixedMark row={row}/>
     <div class="actions">
       <button
@@ -126,6 +119,26 @@ view RowFields(row: Row) {
   </div>
 }
 
+view MeasureField(row: Row, measure: Measure, sign: Str = "", on.enter) {
+  <LengthField
+    label="{measure.label} of {row.title()}"
+    sign={sign}
+    hint={measure.label}
+    text={row.entry(measure)}
+    mistake={row.mistake(measure)}
+    on.input={edits.set_measure(row.id, measure, value)}
+    on.enter={on.enter()}
+  />
+}
+
+fn use_limits_or_tidy(row: Row) {
+  if row.mistake(:size) == :unused_limits {
+    edits.use_limits(row.id)
+  } else {
+    edits.finish_typing()
+  }
+}
+
 // The field is too narrow for limits, so they're shown whole, to be checked against the drawing.
 view LimitsToUse(row: Row) {
   part = row.part_from_limits() else return
@@ -137,12 +150,6 @@ view LimitsToUse(row: Row) {
       <div class="own-line"><Caution text={below_zero_caution}/></div>
     }
   </div>
-}
-
-table sign(measure: Measure) -> Str {
-  :size  => ""
-  :over  => "+"
-  :under => "−"
 }
 
 view DirectionButton(row: Row) {
@@ -193,44 +200,9 @@ view GapField(end: End) {
     may_be_negative
     text={bench.current.gap_entry(end)}
     mistake={bench.current.gap_mistake(end)}
-    on.enter={edits.set_gap(end, value)}
+    on.input={edits.set_gap(end, value)}
+    on.enter={edits.finish_typing()}
   />
-}
-
-// A phone's decimal keypad has no minus key, so a field that may be negative gets the full one.
-pub view LengthField(
-  label: Str,
-  hint: Str,
-  text: Str,
-  mistake: Mistake?,
-  sign: Str = "",
-  may_be_negative: Bool = false,
-  on.enter: Text,
-  on.use_limits,
-) {
-  <div class="length" class.blank={mistake == :blank}>
-    <span aria-hidden="true">{sign}</span>
-    <input
-      aria-label={label}
-      aria-invalid={is_wrong(mistake)}
-      placeholder={hint}
-      inputmode={if may_be_negative { "text" } else { "decimal" }}
-      autocomplete="off"
-      spellcheck="false"
-      value={text}
-      on.input={on.enter(value)}
-      on.keydown.enter={
-        if mistake == :unused_limits { on.use_limits() } else { edits.finish_typing() }
-      }
-      on.blur={if not is_caret_in_a_length() { edits.finish_typing() }}
-    />
-  </div>
-}
-
-// A field is blurred when its window is left too, but then it keeps the caret, and may be half
-// typed.
-fn is_caret_in_a_length() -> Bool {
-  Window.find(".length input", "").any(((_, has_focus)) => has_focus)
 }
 
 view Advice(label: Str, mistake: Mistake?) {
@@ -238,6 +210,3 @@ view Advice(label: Str, mistake: Mistake?) {
     <p class="advice" role="alert">"{label}: {found.advice}"</p>
   }
 }
-
-// A field that's only waiting to be filled in, or for its limits to be used, isn't scolded.
-fn is_wrong(mistake: Mistake?) -> Bool { mistake is not (none | some(:blank | :unused_limits)) }

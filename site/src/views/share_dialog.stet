@@ -12,7 +12,7 @@ import ../state/dialogs
 import ../state/edits
 import ../wording { callout }
 import ./caution { Caution }
-import ./editor { LengthField }
+import ./length_field { LengthField }
 import ./offers { Columns, Forecast, NoOffer, OffersDialog }
 import ./tag { Tag }
 
@@ -53,7 +53,8 @@ view Sharing(stackup: Stackup, largest: Dimension) {
         hint="Least"
         text={bench.current.finest_tolerance}
         mistake={mistake}
-        on.enter={edits.set_finest(value)}
+        on.input={edits.set_finest(value)}
+        on.enter={edits.finish_typing()}
       />
     </label>
     <label class="adjusted">
