@@ -4,7 +4,7 @@ import ./allocation { Allocation, Terms, allocate, can_meet, fitting_sizes, twic
 import ./budget { Basis }
 import ./chain { Chain, Finest, Part, is_build, measured_gap }
 import ./fit { verdict }
-import ./millimeters { read_length }
+import ./number_fields { read_finest, read_size, read_tolerance }
 import ./sheet { Sheet }
 import ./spread
 import ./stackup { Dimension, Stackup, read }
@@ -182,12 +182,12 @@ pub proof fn sharing_asks_for_nothing_that_cannot_be_had(
   require identical(allocate(before, adjusted, finest, basis), :offered(found))
   claim every i, row in sheet.rows {
     taken = sheet.with_parts(found.parts).rows[i]
-    if row.is_fixed or read_length(row.under) > read_length(row.size) {
+    if row.is_fixed or read_tolerance(row.under) > read_size(row.size) {
       taken == row
     } else {
-      read_length(taken.over) >= read_length(sheet.finest_tolerance)
-        and read_length(taken.under) >= read_length(sheet.finest_tolerance)
-        and read_length(taken.under) <= read_length(taken.size)
+      read_tolerance(taken.over) >= read_finest(sheet.finest_tolerance)
+        and read_tolerance(taken.under) >= read_finest(sheet.finest_tolerance)
+        and read_tolerance(taken.under) <= read_size(taken.size)
     }
   }
 

@@ -3,9 +3,10 @@
 import json { Json }
 import extra/sortable/moves { Move }
 import ./chain { Direction, Finest, Length, Part, most_parts }
-import ./typed_limits { centered, read_limits }
 import ./fit { Gap, Required }
-import ./millimeters { Mistake, entry, is_signed, read_finest, read_gap, read_length }
+import ./millimeters { entry }
+import ./number_fields { Mistake, read_finest, read_gap, read_limits, read_size, read_tolerance }
+import ./typed_limits { centered }
 
 // A row keeps its id, and so its letter, wherever it's moved.
 pub type Id = Int where 0 <= it < most_parts
@@ -77,26 +78,19 @@ pub fn Row.enter(edit self, measure: Measure, text: Str) {
   }
 }
 
+fn Row.read(self, measure: Measure) -> Length {
+  if measure == :size { read_size(@size) } else { read_tolerance(@entry(measure)) }
+}
+
+pub fn Row.length(self, measure: Measure) -> Length? {
+  @read(measure) catch _ { none }
+}
+
 pub fn Row.mistake(self, measure: Measure) -> Mistake? {
   claim (result is none) == (@length(measure) is not none)
 
-  text = @entry(measure)
-  _ = read_length(text) catch mistake {
-    return match measure {
-      :size if text.has('/') => limits_mistake(text)
-      :size if mistake == :signed => :signed_size
-      :over | :under if text.has('/') and is_signed(text) => :signed
-      else => mistake
-    }
-  }
-
+  _ = @read(measure) catch mistake { return mistake }
   none
-}
-
-// Even limits that can be read withhold the answer, until they've been used.
-fn limits_mistake(text: Str) -> Mistake {
-  _ = read_limits(text) catch mistake { return mistake }
-  :unused_limits
 }
 
 // What the row would become, if its size holds a drawing's limits.
@@ -104,14 +98,9 @@ pub fn Row.part_from_limits(self) -> Part? {
   // The page says to press Enter exactly when there's a button, and never has an answer then.
   claim (result is not none) == (@mistake(:size) == :unused_limits)
   claim if result is not none { @part() is none }
-  claim if @length(:size) is none { (result is not none) == (read_limits(@size) succeeds) }
+  claim (result is not none) == (read_limits(@size) succeeds)
 
-  if @length(:size) is not none { return none }
   centered(read_limits(@size), @direction) catch _ { none }
-}
-
-pub fn Row.length(self, measure: Measure) -> Length? {
-  read_length(@entry(measure)) catch _ { none }
 }
 
 // A blank tolerance isn't taken as zero, since one that was forgotten would then pass as perfect.
@@ -129,9 +118,9 @@ pub fn Row.set_part(edit self, part: Part) {
   claim @is_fixed == old @is_fixed and @spells(part)
 
   // The row holds text, so each of the three numbers has to survive being written out.
-  proof millimeters.a_length_reads_back(part.size)
-  proof millimeters.a_length_reads_back(part.over)
-  proof millimeters.a_length_reads_back(part.under)
+  proof number_fields.a_length_reads_back(part.size)
+  proof number_fields.a_length_reads_back(part.over)
+  proof number_fields.a_length_reads_back(part.under)
   @direction = part.direction
   (@size, @over, @under) = (entry(part.size), entry(part.over), entry(part.under))
 }
@@ -179,10 +168,7 @@ pub fn Sheet.finest(self) -> Finest? {
 pub fn Sheet.finest_mistake(self) -> Mistake? {
   claim (result is none) == (@finest() is not none)
 
-  _ = read_finest(@finest_tolerance) catch mistake {
-    return if mistake == :signed { :signed_finest } else { mistake }
-  }
-
+  _ = read_finest(@finest_tolerance) catch mistake { return mistake }
   none
 }
 
@@ -291,12 +277,12 @@ pub fn Sheet.tidied(self) -> Sheet {
   var tidy = Sheet { ..self, rows: @rows.map(row => row.tidied()) }
   for end in End.all {
     gap = @gap(end) else continue
-    proof millimeters.a_gap_reads_back(gap)
+    proof number_fields.a_gap_reads_back(gap)
     tidy.enter_gap(end, entry(gap))
   }
 
   if @finest() is some(finest) {
-    proof millimeters.a_length_reads_back(finest)
+    proof number_fields.a_length_reads_back(finest)
     tidy.finest_tolerance = entry(finest)
   }
 
@@ -309,7 +295,7 @@ fn Row.tidied(self) -> Row {
   var tidy = copy self
   for measure in Measure.all {
     length = @length(measure) else continue
-    proof millimeters.a_length_reads_back(length)
+    proof number_fields.a_length_reads_back(length)
     tidy.enter(measure, entry(length))
   }
 

@@ -83,7 +83,7 @@ test "there's nothing to use in a plain size, a mistake, another field or a miss
 
 test "signed deviations in over or under get the advice that points to the size" {
   row = Row { id: 0, size: "12", over: "-0.016/-0.034", under: " +0.018/0" }
-  expect row.mistake(:over) == :signed and row.mistake(:under) == :signed
+  expect row.mistake(:over) == :signed_tolerance and row.mistake(:under) == :signed_tolerance
 }
 
 type Position = Int where 0 <= it < 6

@@ -3,7 +3,7 @@ import ./allocation { Terms, allocate, can_meet, fitting_sizes, largest_shared }
 import ./budget { Basis }
 import ./chain { Finest, Part }
 import ./fit
-import ./millimeters { read_gap, read_length }
+import ./number_fields { read_gap, read_size, read_tolerance }
 import ./proposal { solve }
 import ./ranking
 import ./sheet { Row, Sheet }
@@ -19,9 +19,9 @@ pub proof fn the_answer_is_for_what_was_typed(sheet: Sheet, stackup: Stackup) {
   claim every i, row in sheet.rows {
     part = stackup.dimensions[i].part
     part.direction == row.direction
-      and read_length(row.size) == part.size
-      and read_length(row.over) == part.over
-      and read_length(row.under) == part.under
+      and read_size(row.size) == part.size
+      and read_tolerance(row.over) == part.over
+      and read_tolerance(row.under) == part.under
   }
 }
 
@@ -29,9 +29,9 @@ pub proof fn the_answer_is_for_what_was_typed(sheet: Sheet, stackup: Stackup) {
 pub proof fn a_filled_in_sheet_has_an_answer(sheet: Sheet) {
   require sheet.rows.size > 0
   require every row in sheet.rows {
-    read_length(row.size) succeeds
-      and read_length(row.over) succeeds
-      and read_length(row.under) succeeds
+    read_size(row.size) succeeds
+      and read_tolerance(row.over) succeeds
+      and read_tolerance(row.under) succeeds
   }
 
   require read_gap(sheet.smallest_gap) succeeds and read_gap(sheet.largest_gap) succeeds

@@ -1,41 +1,9 @@
 // What typing a drawing's limits, and using them, does to a sheet.
-import ./chain { Length, Limits, Part, longest }
-import ./typed_limits { read_limits }
-import ./millimeters { entry, has_decimals, plain, read_deviation, read_length }
+import ./chain { Part }
+import ./number_fields { read_limits, read_size, read_tolerance }
 import ./sheet { Id, Row, Sheet }
 import ./stackup { read }
 import ./wording { callout }
-
-pub proof fn two_limits_are_read_in_either_order(text: Str, first: Length, second: Length) {
-  require text == "{entry(first)}/{entry(second)}"
-  claim read_limits(text) == Limits { low: min(first, second), high: max(first, second) }
-
-  millimeters.a_length_reads_back(first)
-  millimeters.a_length_reads_back(second)
-  millimeters.a_length_is_written_plainly(first)
-  millimeters.ascii_is_plain(text)
-  prove text.cut('/').0 == entry(first) and text.cut('/').1 == entry(second)
-}
-
-pub proof fn deviations_are_added_to_the_size(text: Str, size: Length, first: Str, second: Str) {
-  require plain(text) == "{entry(size)} {first}/{second}"
-  require read_deviation(first) succeeds and read_deviation(second) succeeds
-  require first.trim() == first and not first.has('/')
-
-  spec one = size + read_deviation(first)
-  spec other = size + read_deviation(second)
-  claim (read_limits(text) succeeds) == (0 <= one + other <= 2 * longest)
-  claim if read_limits(text) succeeds {
-    read_limits(text).low == min(one, other) and read_limits(text).high == max(one, other)
-  }
-
-  millimeters.a_length_reads_back(size)
-  millimeters.a_length_is_written_plainly(size)
-  before = plain(text).cut('/').0
-  prove before == "{entry(size)} {first}" and plain(text).cut('/').1 == second
-  prove before.trim() == before
-  prove before.cut(' ').0 == entry(size) and before.cut(' ').1 == first
-}
 
 pub proof fn using_limits_changes_only_three_numbers(sheet: Sheet, id: Id) {
   spec used = sheet.with_limits_used(id)
@@ -60,11 +28,11 @@ pub proof fn the_row_gets_what_the_button_showed(sheet: Sheet, at: Size, part: P
       "{row.size} +{row.over} −{row.under}"
     }
 
-  millimeters.a_length_is_written_plainly(part.size)
-  millimeters.a_length_is_written_plainly(part.over)
-  millimeters.a_length_is_written_plainly(part.under)
-  millimeters.a_length_reads_back(part.over)
-  millimeters.a_length_reads_back(part.under)
+  number_fields.a_length_is_written_plainly(part.size)
+  number_fields.a_length_is_written_plainly(part.over)
+  number_fields.a_length_is_written_plainly(part.under)
+  number_fields.a_length_reads_back(part.over)
+  number_fields.a_length_reads_back(part.under)
   prove row.spells(part)
 }
 
@@ -76,7 +44,7 @@ pub proof fn the_row_allows_just_what_the_drawing_does(sheet: Sheet, at: Size, m
   spec typed = read_limits(sheet.rows[at].size)
   spec row = sheet.with_limits_used(sheet.rows[at].id).rows[at]
   claim (typed.low <= made <= typed.high)
-    == (-read_length(row.under) <= made - read_length(row.size) <= read_length(row.over))
+    == (-read_tolerance(row.under) <= made - read_size(row.size) <= read_tolerance(row.over))
 }
 
 // A sheet that has an answer has no button, and Enter finds no limits to use in it.

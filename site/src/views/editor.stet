@@ -2,7 +2,7 @@
 import icons { Icon }
 import extra/sortable { Sortable }
 import ../chain { most_parts }
-import ../millimeters { Mistake }
+import ../number_fields { Mistake }
 import ../sheet { End, Measure, Row, letter }
 import ../state/bench
 import ../state/dialogs

@@ -1,5 +1,5 @@
 // A field for a number of millimeters. Leaving it tidies the sheet's numbers.
-import ../millimeters { Mistake }
+import ../number_fields { Mistake }
 import ../state/edits
 
 // `on.input` hears each change to the text, and `on.enter` the Enter key. A phone's decimal keypad
